@@ -1,0 +1,14 @@
+# Notes
+
+## Open questions
+- **When is a level "idle"?** It's taken to mean that the level isn't inside a call of the allocator. A handler that was interrupted between two of its calls counts as idle.
+- **May a loan leave a stock at exactly its minimum?** "Stays above its minimum" is taken literally, so no: the lender keeps at least its minimum plus one. That also satisfies the looser reading.
+- **Does a handler that is the outermost call have to settle everything?** If it did, a storm of higher interrupts could keep it there for ever, and its steps would have no bound. So a handler settles one batch, and leaves any more to the next outermost call. Ordinary code settles everything.
+
+## Rules that must always hold
+1. No byte belongs to two blocks at once, and the allocator never writes in a block that somebody holds, wherever the interrupts land.
+2. A handler never waits for the code that it interrupted. Each of its calls ends within a number of memory steps that is known in advance.
+3. A handler never touches a half-updated list. Only the outermost call works on the main heap.
+4. A level lends a block only while it's idle, and only if its stock stays above its minimum.
+5. Every deferred free is applied exactly once, so no block is lost or freed twice.
+6. A stock that was drawn on is filled again, as soon as the journals are settled and the heap has room.
