@@ -1,0 +1,29 @@
+// The memory that the allocator works in. All of the allocator's changing state is kept there, and
+// is reached one word at a time, so there's no hidden step that an interrupt couldn't come before.
+
+// A position in memory, counted in bytes.
+pub type Address = u32
+
+pub const word_size: u32 = 4
+
+// Ends a linked list. The allocator's own words come first in memory, so no block is here.
+pub const no_block: Address = 0
+
+// Each load or store is one memory step. There's no compare-and-swap, and no way to hold off an
+// interrupt.
+pub trait Memory {
+  size(self) -> u32
+  load(edit self, address: Address) -> u32
+  store(edit self, address: Address, value: u32)
+}
+
+// Memory in which nothing ever interrupts a call.
+pub type Ram { pub bytes: List<u8> }
+
+pub fn Ram.new(size: u32) -> Ram { Ram { bytes: List.filled(size, u8(0)) } }
+
+pub Ram is Memory {
+  fn size(self) -> u32 { u32(@bytes.size) }
+  fn load(edit self, address: Address) -> u32 { @bytes.load_le32(address) }
+  fn store(edit self, address: Address, value: u32) { @bytes.store_le32(address, value) }
+}
