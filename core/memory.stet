@@ -27,3 +27,18 @@ pub Ram is Memory {
   fn load(edit self, address: Address) -> u32 { @bytes.load_le32(address) }
   fn store(edit self, address: Address, value: u32) { @bytes.store_le32(address, value) }
 }
+
+// Reads a word without taking a step, as a debugger would.
+pub fn Ram.word(self, address: Address) -> u32 { @bytes.load_le32(address) }
+
+// Follows a list whose blocks are linked by their first words, from the word that holds its head.
+pub fn Ram.linked_from(self, head: Address) -> List<Address> {
+  var blocks = List<Address>(), block = @word(head)
+  while block != no_block {
+    if blocks.size > @bytes.size / Int(word_size) { panic("a list of blocks runs in a circle") }
+    blocks.push(block)
+    block = @word(block)
+  }
+
+  blocks
+}

@@ -1,0 +1,42 @@
+// The work that has been collected from the journals and not yet done. Only the heap's owner
+// touches it. It lets a handler stop after one batch, and the next owner go on from there.
+import ./journal { Chain }
+import ./memory { Address, Memory, Ram, no_block, word_size }
+
+pub data Backlog { address: Address }
+
+const first_field: u32 = 0
+const last_field: u32 = word_size
+
+pub const backlog_size: u32 = 2 * word_size
+
+pub fn Backlog.clear(self, edit memory: any Memory) {
+  memory.store(@address + first_field, no_block)
+}
+
+// Adds blocks behind those that are waiting, so that a busy level can't keep old frees waiting.
+pub fn Backlog.add_frees(self, edit memory: any Memory, frees: Chain) {
+  if frees.first == no_block { return }
+  link = if @has_frees(edit memory) {
+    memory.load(@address + last_field)
+  } else {
+    @address + first_field
+  }
+
+  memory.store(link, frees.first)
+  memory.store(@address + last_field, frees.last)
+}
+
+pub fn Backlog.has_frees(self, edit memory: any Memory) -> Bool {
+  memory.load(@address + first_field) != no_block
+}
+
+pub fn Backlog.next_free(self, edit memory: any Memory) -> Address? {
+  block = memory.load(@address + first_field)
+  if block == no_block { return none }
+  memory.store(@address + first_field, memory.load(block))
+  block
+}
+
+// The blocks that are waiting here, for a census between calls.
+pub fn Backlog.frees(self, ram: Ram) -> List<Address> { ram.linked_from(@address + first_field) }

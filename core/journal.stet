@@ -1,0 +1,52 @@
+// Where a level's nested calls leave work for the heap's owner.
+//
+// A journal has two pages. Its level writes on the open one, and the owner turns the page with one
+// store before it reads the other. The owner can't run in the middle of an entry, since a call that
+// interrupts the writer is nested too. So neither of them sees the other's half-done work.
+//
+// Deferred blocks are linked through their own first words, so a journal can't fill up.
+import ./memory { Address, Memory, Ram, no_block, word_size }
+
+// A journal is one word with the address of its open page, and then the two pages.
+pub data Journal { address: Address }
+
+const first_field: u32 = 0
+const last_field: u32 = word_size
+const page_size: u32 = 2 * word_size
+
+pub const journal_size: u32 = word_size + 2 * page_size
+
+// A list of blocks. If it's empty, `first` is no_block and `last` means nothing.
+pub data Chain { first: Address, last: Address }
+
+pub fn Journal.clear(self, edit memory: any Memory) {
+  for address in @address..@address + journal_size by word_size { memory.store(address, 0) }
+  memory.store(@address, @page(0))
+}
+
+pub fn Journal.add_free(self, edit memory: any Memory, block: Address) {
+  page = memory.load(@address)
+  next = memory.load(page + first_field)
+  memory.store(block, next)
+  memory.store(page + first_field, block)
+  if next == no_block { memory.store(page + last_field, block) }
+}
+
+// Removes and returns all that has been written, if there's anything. Only the heap's owner may.
+pub fn Journal.collect(self, edit memory: any Memory) -> Chain? {
+  page = memory.load(@address)
+  if memory.load(page + first_field) == no_block { return none }
+  memory.store(@address, if page == @page(0) { @page(1) } else { @page(0) })
+
+  // The page has to be read again, since its level could add to it until it was turned.
+  frees = Chain { first: memory.load(page + first_field), last: memory.load(page + last_field) }
+  memory.store(page + first_field, no_block)
+  frees
+}
+
+// The blocks that are waiting here, for a census between calls.
+pub fn Journal.frees(self, ram: Ram) -> List<Address> {
+  ram.linked_from(ram.word(@address) + first_field)
+}
+
+fn Journal.page(self, number: u32) -> Address { @address + word_size + number * page_size }
