@@ -10,9 +10,9 @@
 //
 // `next` links the free blocks of one bin, and `referrer` is the address of the word that links to
 // this one. Two free blocks are never neighbors.
-import ./memory { Address, Memory, no_block, word_size }
+import ./memory { Address, Memory, Ram, no_block, word_size }
 
-pub const alignment: u32 = 8
+const alignment: u32 = 8
 const min_span: u32 = 4 * word_size
 
 const free_flag: u32 = 1
@@ -20,13 +20,7 @@ const follows_free_flag: u32 = 2
 
 // Where the heap's parts are. `bitmap` has a bit for each bin that holds a block, and `summary` has
 // a bit for each word of the bitmap that isn't zero. `end` is an empty block that's always in use.
-pub type Heap {
-  summary: Address,
-  bitmap: Address,
-  bins: Address,
-  pub readonly first: Address,
-  pub readonly end: Address,
-}
+pub type Heap { summary: Address, bitmap: Address, bins: Address, first: Address, end: Address }
 
 // Makes an empty heap of all the memory from `start` on, or returns none if that's too little.
 pub fn Heap.new(edit memory: any Memory, start: Address) -> Heap? {
@@ -98,6 +92,19 @@ pub fn Heap.free(self, edit memory: any Memory, block: Address) {
     previous_span = memory.load(header_of(block) - word_size)
     @resize(edit memory, block - previous_span, previous_span, previous_span + span)
   }
+}
+
+// Returns the blocks that are in use and the total span of the others, for a census between calls.
+pub fn Heap.walk(self, ram: Ram) -> (List<Address>, Int) {
+  var in_use = List<Address>(), free_bytes = 0, block = @first
+  while block != @end {
+    header = ram.word(header_of(block))
+    if span_in(header) < min_span { panic("the header of the block at {block} is damaged") }
+    if is_free(header) { free_bytes += span_in(header) } else { in_use.push(block) }
+    block += span_in(header)
+  }
+
+  (in_use, free_bytes)
 }
 
 // Returns a free block and its span. It tries the first block of the span's own bin, which lets a
@@ -183,6 +190,6 @@ fn bin_of(span: u32) -> u32 {
 
 fn bits_from(lowest: u32) -> u32 { u32.max_value() <<% lowest }
 
-pub fn header_of(block: Address) -> Address { block - word_size }
-pub fn span_in(header: u32) -> u32 { header & ~(alignment - 1) }
-pub fn is_free(header: u32) -> Bool { (header & free_flag) != 0 }
+fn header_of(block: Address) -> Address { block - word_size }
+fn span_in(header: u32) -> u32 { header & ~(alignment - 1) }
+fn is_free(header: u32) -> Bool { (header & free_flag) != 0 }

@@ -1,0 +1,28 @@
+// An account of every block, for tests and for finding leaks.
+part of nestalloc
+
+pub data Census {
+  // The bytes in the heap's free blocks, counting their headers.
+  free_bytes: Int,
+  // The addresses of the blocks that callers hold, in order.
+  held: List<Address>,
+  // How many frees have been deferred and not yet applied.
+  deferred: Size,
+}
+
+// Walks the whole heap, without taking a step, so it can only be used while no call is under way.
+// It panics if a block is in two places at once.
+pub fn Allocator.census(self, ram: Ram) -> Census {
+  if ram.word(activity_word) != quiet.word { panic("a census can't be taken during a call") }
+
+  var deferred = pending.frees(ram)
+  for level in 0..=@top_level { deferred.append(journal_of(level).frees(ram)) }
+
+  (in_use, free_bytes) = @heap.walk(ram)
+  var held = Set.of(in_use)
+  for block in deferred {
+    if not held.swap_remove(block) { panic("the block at {block} is in two places") }
+  }
+
+  Census { free_bytes, held: held.keys().sorted(), deferred: deferred.size }
+}

@@ -1,0 +1,21 @@
+// The word that says which levels are inside the allocator.
+//
+// A call loads it, stores it with its own bit added, and puts the old value back when it leaves.
+// That needs no atomic instruction. An interrupt that comes between the load and the store runs to
+// its end first, and so leaves the word as it found it.
+
+// A priority level. Ordinary code is level 0, and a level can interrupt only those below it.
+pub type Level = Int where 0 <= it < 16
+
+pub data Activity { word: u32 }
+
+pub const quiet = Activity { word: 0 }
+
+pub fn Activity.entered_by(self, level: Level) -> Activity {
+  Activity { word: @word | call_bit(level) }
+}
+
+// Whether all the calls that are under way are at lower levels.
+pub fn Activity.is_below(self, level: Level) -> Bool { @word < call_bit(level) }
+
+fn call_bit(level: Level) -> u32 { 1 << level }
