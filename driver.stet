@@ -1,0 +1,143 @@
+// A simulated single processor that runs an allocator, and injects interrupts at chosen steps.
+//
+// A handler really is called from inside the load or store that it interrupts, and runs to its end
+// before that step is taken. A run depends on nothing but its schedule, so it always repeats.
+
+pub module
+
+import ./nestalloc { Address, Allocator, BadConfig, Block, Census, Config, Level, Memory, Ram }
+
+// The state that ordinary code and the handlers share, and the handlers themselves.
+pub trait Firmware: Owned {
+  // Runs the handler for `cpu.level`.
+  handle_interrupt(edit cpu: Processor<Self>)
+
+  // Sees each memory step just before it's taken, to trace or to check it.
+  watch(edit cpu: Processor<Self>, step: Step) {}
+}
+
+pub type Step = load(Address) | store(Address, u32)
+
+// An interrupt that's raised just before a step. Steps are counted from 0, over all levels.
+pub data Interrupt { step: Size, level: Level } where level > 0
+
+pub type Processor<F: Firmware> {
+  pub firmware: F,
+  pub ram: Ram,
+  pub readonly allocator: Frozen<Allocator>,
+  // The level of the code that's running.
+  pub readonly level: Level = 0,
+  // How many memory steps have been taken.
+  pub readonly steps: Size = 0,
+  scheduled: Heap<Interrupt> = Heap(),
+  // The interrupts that have been raised, and are waiting for the level to drop below theirs.
+  raised: Heap<Level> = Heap(),
+}
+
+pub fn Processor.new(memory_size: u32, config: Config, take firmware: F) -> Processor<F>
+    fails BadConfig {
+  var ram = Ram(memory_size)
+  allocator = Allocator(edit ram, config)
+  Processor { firmware, ram, allocator: Frozen.of(allocator) }
+}
+
+// Plans an interrupt. If its step has passed, it's raised before the next one.
+pub fn Processor.schedule(edit self, interrupt: Interrupt) {
+  require interrupt.level <= @allocator.top_level
+
+  @scheduled.push(interrupt, is_earlier)
+}
+
+// Raises an interrupt now, between two calls of the allocator.
+pub fn Processor.interrupt(edit self, level: Level) {
+  require 0 < level <= @allocator.top_level
+
+  @raised.push(level, is_higher)
+  @run_handlers()
+}
+
+// These three call the allocator, at the level of the code that's running.
+
+pub fn Processor.allocate(edit self, size: Size) -> Block? {
+  @allocator.allocate(edit self, @level, size)
+}
+
+pub fn Processor.free(edit self, take block: Block) { @allocator.free(edit self, @level, block) }
+
+pub fn Processor.settle(edit self) { @allocator.settle(edit self, @level) }
+
+pub fn Processor.census(self) -> Census { @allocator.census(@ram) }
+
+Processor<F: Firmware> is Memory {
+  fn size(self) -> u32 { @ram.size() }
+
+  fn load(edit self, address: Address) -> u32 {
+    @begin_step(:load(address))
+    @ram.load(address)
+  }
+
+  fn store(edit self, address: Address, value: u32) {
+    @begin_step(:store(address, value))
+    @ram.store(address, value)
+  }
+}
+
+fn Processor.begin_step(edit self, step: Step) {
+  // A handler takes steps of its own, after which another interrupt may be due.
+  while @raise_due() { @run_handlers() }
+  F.watch(edit self, step)
+  @steps += 1
+}
+
+// Returns whether there were any.
+fn Processor.raise_due(edit self) -> Bool {
+  var found = false
+  while @scheduled.peek() is some(next) and next.step <= @steps {
+    @raised.push(next.level, is_higher)
+    @scheduled.pop(is_earlier)
+    found = true
+  }
+
+  found
+}
+
+fn Processor.run_handlers(edit self) {
+  interrupted = @level
+  while @raised.peek() is some(level) and level > interrupted {
+    @level = level
+    @raised.pop(is_higher)
+    F.handle_interrupt(edit self)
+    @level = interrupted
+  }
+}
+
+fn is_earlier(a: Interrupt, b: Interrupt) -> Bool { a.step < b.step }
+fn is_higher(a: Level, b: Level) -> Bool { a > b }
+
+// Tries every way to raise one interrupt at each of `levels`, in that order, and every way to raise
+// just the first few. `run` starts afresh with the schedule that it's given, and returns how many
+// steps were taken. Returns the number of runs, which grows by about that factor with each level.
+pub fn for_each_schedule(levels: [Level], run: fn([Interrupt]) -> Size) -> Int {
+  require levels.all(level => level > 0)
+
+  var schedule = List<Interrupt>(), run_lengths = List<Size>(), runs = 0
+  loop {
+    steps = run(schedule)
+    runs += 1
+    if schedule.size < levels.size {
+      schedule.push(Interrupt { step: schedule.last()?.step else 0, level: levels[schedule.size] })
+      run_lengths.push(steps)
+    } else if schedule.size > 0 {
+      schedule[schedule.size - 1].step += 1
+    }
+
+    // An interrupt has been everywhere when it passes the end of the run that came without it.
+    while schedule.size > 0 and schedule[schedule.size - 1].step >= run_lengths[schedule.size - 1] {
+      _ = schedule.pop()
+      _ = run_lengths.pop()
+      if schedule.size > 0 { schedule[schedule.size - 1].step += 1 }
+    }
+
+    if schedule.is_empty() { return runs }
+  }
+}
