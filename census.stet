@@ -8,7 +8,10 @@ pub data Census {
   held: List<Address>,
   // How many frees have been deferred and not yet applied.
   deferred: Size,
+  stocks: List<StockCount>,
 }
+
+pub data StockCount { plan: StockPlan, blocks: Size }
 
 // Walks the whole heap, without taking a step, so it can only be used while no call is under way.
 // It panics if a block is in two places at once.
@@ -20,9 +23,19 @@ pub fn Allocator.census(self, ram: Ram) -> Census {
 
   (in_use, free_bytes) = @heap.walk(ram)
   var held = Set.of(in_use)
-  for block in deferred {
+  for block in deferred + @stocks.flat_map(stock => stock.blocks(ram)) {
     if not held.swap_remove(block) { panic("the block at {block} is in two places") }
   }
 
-  Census { free_bytes, held: held.keys().sorted(), deferred: deferred.size }
+  Census {
+    free_bytes,
+    held: held.keys().sorted(),
+    deferred: deferred.size,
+    stocks: @stock_counts(ram),
+  }
+}
+
+// How full each stock is, in order of level and then of block size. This can be read at any step.
+pub fn Allocator.stock_counts(self, ram: Ram) -> List<StockCount> {
+  @stocks.map(stock => StockCount { plan: stock.plan, blocks: stock.blocks(ram).size })
 }

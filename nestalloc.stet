@@ -1,8 +1,9 @@
 // An allocator that can be interrupted between any two memory steps, and called again by the
 // handler, without waiting or switching interrupts off.
 //
-// The outermost call owns the main heap. A call that has cut into another is nested: it leaves its
-// frees in its level's journal, which the outermost call settles on its way out.
+// The outermost call owns the main heap. A call that has cut into another is nested: it takes
+// blocks from its level's stock, and leaves frees and refill requests in its level's journal. The
+// outermost call settles the journals on its way out.
 
 pub module
 
@@ -11,29 +12,36 @@ part census, settling
 import ./core/activity { Activity, quiet }
 import ./core/backlog { Backlog, backlog_size }
 import ./core/heap { Heap }
-import ./core/journal { Journal, journal_size }
+import ./core/journal { Journal, StockSet, journal_size, max_stocks }
 import ./core/memory as words { word_size }
+import ./core/stock as stocks { Stock }
 
 pub type Address = words.Address
 pub type Level = activity.Level
 pub type Ram = words.Ram
+pub type StockPlan = stocks.StockPlan
 pub trait Memory = words.Memory
 
 pub data Config {
   // The highest priority level that calls the allocator.
   top_level: Level,
-  // How many deferred frees a handler applies before it leaves the rest to a later call.
+  // A level may have several stocks, for blocks of different sizes, or none.
+  stocks: List<StockPlan> = [],
+  // How many deferred frees a handler applies, and how many blocks it puts in stocks, before it
+  // leaves the rest to a later call.
   batch: Batch = 8,
 }
 
 pub type Batch = u16 where it >= 1
 
-pub type BadConfig = memory_too_small
+pub type BadConfig = memory_too_small | too_many_stocks | unknown_level(Level)
 
 BadConfig is Shown {
   fn text(self) -> Text {
     match self {
-      :memory_too_small => "the memory is too small for the allocator"
+      :memory_too_small => "the memory is too small for the allocator and its stocks"
+      :too_many_stocks => "there can be at most {max_stocks} stocks"
+      :unknown_level(level) => "a stock is for level {level}, which is above top_level"
     }
   }
 }
@@ -49,10 +57,16 @@ pub fn bytes_of(ram: Ram, block: Block) -> edit [u8] {
 
 // Says where everything is in the memory that it was made for. It never changes, so every level
 // can use the same one.
-pub type Allocator { pub readonly top_level: Level, batch: Batch, heap: Heap }
+pub type Allocator {
+  pub readonly top_level: Level,
+  batch: Batch,
+  // In order of level, and then of block size.
+  stocks: List<Stock>,
+  heap: Heap,
+}
 
-// Memory begins with these, and then has a journal for each level and the heap. `unsettled` is 1
-// if the journals or the backlog may have work that can be done.
+// Memory begins with these, and then has a journal for each level, the stocks and the heap.
+// `unsettled` is 1 if the journals or the backlog may have work that can be done.
 const activity_word: Address = 0
 const unsettled_word: Address = word_size
 const pending = Backlog { address: 2 * word_size }
@@ -61,23 +75,43 @@ fn journal_of(level: Level) -> Journal {
   Journal { address: pending.address + backlog_size + u32(level) * journal_size }
 }
 
-// Takes over the whole of the memory. No handler may call the allocator until this has returned.
+// Takes over the whole of the memory, and fills the stocks. No handler may call the allocator until
+// this has returned.
 pub fn Allocator.new(edit memory: any Memory, config: Config) -> Allocator fails BadConfig {
-  heap_start = journal_of(config.top_level).address + journal_size
-  main_heap = Heap.new(edit memory, heap_start) else fail :memory_too_small
+  Config { top_level, batch, .. } = config
+  if config.stocks.size > max_stocks { fail :too_many_stocks }
 
+  var placed = List<Stock>(), next = journal_of(top_level).address + journal_size
+  for plan in config.stocks.sorted_by(each => (each.level, each.block_size)) {
+    if plan.level > top_level { fail :unknown_level(plan.level) }
+    stock = Stock(plan, next)
+    placed.push(stock)
+    next = stock.end()
+  }
+
+  main_heap = Heap.new(edit memory, next) else fail :memory_too_small
   memory.store(activity_word, quiet.word)
   memory.store(unsettled_word, 0)
   pending.clear(edit memory)
-  for level in 0..=config.top_level { journal_of(level).clear(edit memory) }
-  Allocator { top_level: config.top_level, batch: config.batch, heap: main_heap }
+  for level in 0..=top_level { journal_of(level).clear(edit memory) }
+  for stock in placed {
+    stock.clear(edit memory)
+    for _ in 0..stock.plan.capacity {
+      block = main_heap.allocate(edit memory, stock.plan.block_size) else fail :memory_too_small
+      stock.deposit(edit memory, block)
+    }
+  }
+
+  Allocator { top_level, batch, stocks: placed, heap: main_heap }
 }
 
 // Returns a block of `size` bytes whose address is a multiple of 8, or none if there's none to be
 // had without waiting. `level` is the caller's own.
 pub fn Allocator.allocate(self, edit memory: any Memory, level: Level, size: Size) -> Block? {
   call = @enter(edit memory, level)
-  found = if call.is_outermost() { @allocate_from_heap(edit memory, level, size) } else { none }
+  var found: Address? = none
+  if call.is_outermost() { found = @allocate_from_heap(edit memory, level, size) }
+  if found is none { found = @take_from_stock(edit memory, level, size) }
   @leave(edit memory, call)
   Block { address: try found, size: u32(size) }
 }
@@ -87,6 +121,9 @@ pub fn Allocator.free(self, edit memory: any Memory, level: Level, take block: B
   call = @enter(edit memory, level)
   if call.is_outermost() {
     @heap.free(edit memory, block.address)
+
+    // This may be the room that a stock was waiting for.
+    if pending.refills(edit memory) != 0 { memory.store(unsettled_word, 1) }
   } else {
     journal_of(level).add_free(edit memory, block.address)
     memory.store(unsettled_word, 1)
@@ -128,3 +165,21 @@ fn Allocator.allocate_from_heap(
   while is_unsettled(edit memory) { @settle_batch(edit memory) }
   @heap.allocate(edit memory, size)
 }
+
+fn Allocator.take_from_stock(self, edit memory: any Memory, level: Level, size: Size) -> Address? {
+  for index, stock in @stocks {
+    if stock.plan.level != level or stock.plan.block_size < size { continue }
+    block = stock.withdraw(edit memory) else continue
+    request_refill(edit memory, level, index)
+    return block
+  }
+
+  none
+}
+
+fn request_refill(edit memory: any Memory, level: Level, stock_index: Size) {
+  journal_of(level).request_refill(edit memory, stock_bit(stock_index))
+  memory.store(unsettled_word, 1)
+}
+
+fn stock_bit(stock_index: Size) -> StockSet { 1 << stock_index }

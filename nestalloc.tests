@@ -19,14 +19,25 @@ test "a memory that's too small is refused" {
   expect Allocator(edit ram, two_levels) fails :memory_too_small
 }
 
-// Fills the heap, and frees five blocks from a handler that has cut into a call at level 0. That
-// call is then dropped, so the frees are left in the journal.
-fn defer_five(allocator: Allocator, edit ram: Ram) {
-  var blocks = List<Block>()
-  while allocator.allocate(edit ram, 0, 100) is some(block) { blocks.push(take block) }
+// Runs `handlers` as if they had cut into a call at level 0. That call is then dropped, so their
+// entries are left in the journals.
+fn nested(allocator: Allocator, edit ram: Ram, handlers: fn(edit Ram)) {
   _ = allocator.enter(edit ram, 0)
-  for _ in 0..5 { allocator.free(edit ram, 1, blocks.remove(0)) }
+  handlers(edit ram)
   ram.store(activity_word, quiet.word)
+}
+
+fn take_all(allocator: Allocator, edit ram: Ram, level: Level, size: Size) -> List<Block> {
+  var blocks = List<Block>()
+  while allocator.allocate(edit ram, level, size) is some(block) { blocks.push(take block) }
+  blocks
+}
+
+fn defer_five(allocator: Allocator, edit ram: Ram) {
+  var blocks = take_all(allocator, edit ram, 0, 100)
+  nested(allocator, edit ram, (edit inner) => {
+    for _ in 0..5 { allocator.free(edit inner, 1, blocks.remove(0)) }
+  })
 }
 
 test "a handler applies one batch of deferred frees, and ordinary code applies them all" {
@@ -46,4 +57,64 @@ test "ordinary code isn't refused memory that is only waiting to be freed" {
   allocator = Allocator(edit ram, two_levels)
   defer_five(allocator, edit ram)
   expect allocator.allocate(edit ram, 0, 500) is not none
+}
+
+fn stock_sizes(allocator: Allocator, ram: Ram) -> List<Size> {
+  allocator.census(ram).stocks.map(count => count.blocks)
+}
+
+const small_and_large = Config {
+  top_level: 1,
+  batch: 2,
+  stocks: [
+    StockPlan { level: 1, block_size: 500, capacity: 2 },
+    StockPlan { level: 1, block_size: 100, capacity: 3 },
+  ],
+}
+
+test "a nested call takes the smallest block that's enough, and is refused when there's none" {
+  var ram = Ram(4096)
+  allocator = Allocator(edit ram, small_and_large)
+  nested(allocator, edit ram, (edit inner) => {
+    expect allocator.allocate(edit inner, 1, 501) is none
+    _ = allocator.allocate(edit inner, 1, 100)
+    _ = allocator.allocate(edit inner, 1, 101)
+  })
+
+  expect stock_sizes(allocator, ram) == [2, 1]
+  nested(allocator, edit ram, (edit inner) => {
+    expect take_all(allocator, edit inner, 1, 1).size == 3
+  })
+}
+
+test "a handler refills one batch, and ordinary code refills the rest" {
+  var ram = Ram(4096)
+  allocator = Allocator(edit ram, small_and_large)
+  nested(allocator, edit ram, (edit inner) => { _ = take_all(allocator, edit inner, 1, 1) })
+  allocator.settle(edit ram, 1)
+  expect stock_sizes(allocator, ram) == [0, 2]
+  allocator.settle(edit ram, 0)
+  expect stock_sizes(allocator, ram) == [3, 2]
+}
+
+test "a stock serves an outermost call when the heap is empty, and is refilled by the next free" {
+  var ram = Ram(4096)
+  allocator = Allocator(edit ram, small_and_large)
+  var blocks = take_all(allocator, edit ram, 1, 100)
+  expect stock_sizes(allocator, ram) == [0, 0]
+  allocator.free(edit ram, 1, blocks.remove(0))
+  expect stock_sizes(allocator, ram) == [1, 0]
+  for block in take blocks { allocator.free(edit ram, 0, block) }
+  expect stock_sizes(allocator, ram) == [3, 2]
+}
+
+test "stocks that can't be kept are refused" {
+  var ram = Ram(4096)
+  plan = StockPlan { level: 2, block_size: 2000, capacity: 2 }
+  expect Allocator(edit ram, Config { top_level: 1, stocks: [plan] }) fails :unknown_level(2)
+  expect Allocator(edit ram, Config { top_level: 2, stocks: [plan] }) fails :memory_too_small
+  expect Allocator(edit ram, Config {
+    top_level: 2,
+    stocks: List.filled(33, plan),
+  }) fails :too_many_stocks
 }

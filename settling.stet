@@ -23,14 +23,21 @@ fn is_unsettled(edit memory: any Memory) -> Bool { memory.load(unsettled_word) !
 fn Allocator.settle_batch(self, edit memory: any Memory) {
   // This is cleared first, so that an entry which the loop below misses sets it again.
   memory.store(unsettled_word, 0)
+  var requested = pending.refills(edit memory)
   for level in 0..=@top_level {
-    if journal_of(level).collect(edit memory) is some(frees) {
-      pending.add_frees(edit memory, frees)
-    }
+    entries = journal_of(level).collect(edit memory) else continue
+    pending.add_frees(edit memory, entries.frees)
+    requested |= entries.refills
   }
 
   @apply_frees(edit memory)
-  if pending.has_frees(edit memory) { memory.store(unsettled_word, 1) }
+  used_whole_batch = @refill_stocks(edit memory, edit requested)
+  pending.set_refills(edit memory, requested)
+
+  // A refill that's waiting for room isn't work that can be done. The next free tries it again.
+  if (used_whole_batch and requested != 0) or pending.has_frees(edit memory) {
+    memory.store(unsettled_word, 1)
+  }
 }
 
 fn Allocator.apply_frees(self, edit memory: any Memory) {
@@ -38,4 +45,29 @@ fn Allocator.apply_frees(self, edit memory: any Memory) {
     block = pending.next_free(edit memory) else return
     @heap.free(edit memory, block)
   }
+}
+
+// Refills the highest level first, and removes each stock that it fills from `requested`. Returns
+// whether it used up its batch.
+fn Allocator.refill_stocks(self, edit memory: any Memory, edit requested: StockSet) -> Bool {
+  var allowance = Int(@batch)
+  for index, stock in reverse @stocks {
+    if (requested & stock_bit(index)) == 0 { continue }
+    shortfall = stock.shortfall(edit memory)
+    added = @add_blocks(edit memory, stock, min(Int(shortfall), allowance))
+    if added == shortfall { requested ^= stock_bit(index) }
+    allowance -= added
+  }
+
+  allowance == 0
+}
+
+// Returns how many blocks the heap had room for.
+fn Allocator.add_blocks(self, edit memory: any Memory, stock: Stock, wanted: Size) -> Size {
+  for added in 0..wanted {
+    block = @heap.allocate(edit memory, stock.plan.block_size) else return added
+    stock.deposit(edit memory, block)
+  }
+
+  wanted
 }

@@ -1,17 +1,19 @@
 // The work that has been collected from the journals and not yet done. Only the heap's owner
 // touches it. It lets a handler stop after one batch, and the next owner go on from there.
-import ./journal { Chain }
+import ./journal { Chain, StockSet }
 import ./memory { Address, Memory, Ram, no_block, word_size }
 
 pub data Backlog { address: Address }
 
 const first_field: u32 = 0
 const last_field: u32 = word_size
+const refills_field: u32 = 2 * word_size
 
-pub const backlog_size: u32 = 2 * word_size
+pub const backlog_size: u32 = 3 * word_size
 
 pub fn Backlog.clear(self, edit memory: any Memory) {
   memory.store(@address + first_field, no_block)
+  @set_refills(edit memory, 0)
 }
 
 // Adds blocks behind those that are waiting, so that a busy level can't keep old frees waiting.
@@ -36,6 +38,15 @@ pub fn Backlog.next_free(self, edit memory: any Memory) -> Address? {
   if block == no_block { return none }
   memory.store(@address + first_field, memory.load(block))
   block
+}
+
+// The stocks that have asked for a refill, and haven't had all of it.
+pub fn Backlog.refills(self, edit memory: any Memory) -> StockSet {
+  memory.load(@address + refills_field)
+}
+
+pub fn Backlog.set_refills(self, edit memory: any Memory, stocks: StockSet) {
+  memory.store(@address + refills_field, stocks)
 }
 
 // The blocks that are waiting here, for a census between calls.

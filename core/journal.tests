@@ -32,7 +32,7 @@ Interrupted is Memory {
 }
 
 fn collect_and_drain(edit memory: any Memory, edit applied: List<Address>) {
-  if journal.collect(edit memory) is some(frees) { waiting.add_frees(edit memory, frees) }
+  if journal.collect(edit memory) is some(found) { waiting.add_frees(edit memory, found.frees) }
   while waiting.next_free(edit memory) is some(block) { applied.push(block) }
 }
 
@@ -53,7 +53,7 @@ test "frees that were collected earlier come out first" {
   for block in [u32(128), 136, 144] {
     journal.add_free(edit ram, block)
     expect journal.frees(ram) == [block]
-    waiting.add_frees(edit ram, try journal.collect(edit ram))
+    waiting.add_frees(edit ram, (try journal.collect(edit ram)).frees)
   }
 
   expect waiting.frees(ram) == [128, 136, 144] and journal.collect(edit ram) is none
