@@ -2,8 +2,8 @@
 // handler, without waiting or switching interrupts off.
 //
 // The outermost call owns the main heap. A call that has cut into another is nested: it takes
-// blocks from its level's stock, and leaves frees and refill requests in its level's journal. The
-// outermost call settles the journals on its way out.
+// blocks from its level's stock or borrows from an idle level's, and leaves frees and refill
+// requests in its level's journal. The outermost call settles the journals on its way out.
 
 pub module
 
@@ -34,7 +34,11 @@ pub data Config {
 
 pub type Batch = u16 where it >= 1
 
-pub type BadConfig = memory_too_small | too_many_stocks | unknown_level(Level)
+pub type BadConfig =
+  | memory_too_small
+  | too_many_stocks
+  | unknown_level(Level)
+  | minimum_above_capacity
 
 BadConfig is Shown {
   fn text(self) -> Text {
@@ -42,6 +46,7 @@ BadConfig is Shown {
       :memory_too_small => "the memory is too small for the allocator and its stocks"
       :too_many_stocks => "there can be at most {max_stocks} stocks"
       :unknown_level(level) => "a stock is for level {level}, which is above top_level"
+      :minimum_above_capacity => "a stock's minimum is more than its capacity"
     }
   }
 }
@@ -84,6 +89,7 @@ pub fn Allocator.new(edit memory: any Memory, config: Config) -> Allocator fails
   var placed = List<Stock>(), next = journal_of(top_level).address + journal_size
   for plan in config.stocks.sorted_by(each => (each.level, each.block_size)) {
     if plan.level > top_level { fail :unknown_level(plan.level) }
+    if plan.minimum > plan.capacity { fail :minimum_above_capacity }
     stock = Stock(plan, next)
     placed.push(stock)
     next = stock.end()
@@ -110,8 +116,9 @@ pub fn Allocator.new(edit memory: any Memory, config: Config) -> Allocator fails
 pub fn Allocator.allocate(self, edit memory: any Memory, level: Level, size: Size) -> Block? {
   call = @enter(edit memory, level)
   var found: Address? = none
-  if call.is_outermost() { found = @allocate_from_heap(edit memory, level, size) }
+  if call.is_outermost() { found = @allocate_from_heap(edit memory, call, size) }
   if found is none { found = @take_from_stock(edit memory, level, size) }
+  if found is none { found = @borrow(edit memory, call, size) }
   @leave(edit memory, call)
   Block { address: try found, size: u32(size) }
 }
@@ -152,17 +159,12 @@ fn Allocator.enter(self, edit memory: any Memory, level: Level) -> Call {
   call
 }
 
-fn Allocator.allocate_from_heap(
-  self,
-  edit memory: any Memory,
-  level: Level,
-  size: Size,
-) -> Address? {
+fn Allocator.allocate_from_heap(self, edit memory: any Memory, call: Call, size: Size) -> Address? {
   found = @heap.allocate(edit memory, size)
-  if found is not none or level > 0 { return found }
+  if found is not none or call.level > 0 { return found }
 
   // Ordinary code has the time to apply every deferred free before it gives up.
-  while is_unsettled(edit memory) { @settle_batch(edit memory) }
+  while is_unsettled(edit memory) { @settle_batch(edit memory, call) }
   @heap.allocate(edit memory, size)
 }
 
@@ -171,6 +173,25 @@ fn Allocator.take_from_stock(self, edit memory: any Memory, level: Level, size: 
     if stock.plan.level != level or stock.plan.block_size < size { continue }
     block = stock.withdraw(edit memory) else continue
     request_refill(edit memory, level, index)
+    return block
+  }
+
+  none
+}
+
+// Asks the lowest level first. The loan is paid back by a refill, and not by the borrower.
+fn Allocator.borrow(self, edit memory: any Memory, call: Call, size: Size) -> Address? {
+  for index, stock in @stocks {
+    // What this call saw on entry is still so. Lower levels are stopped, and higher ones have
+    // always finished by the time that it takes a step.
+    lender = stock.plan.level
+    if not call.activity().is_idle(lender) or stock.plan.block_size < size { continue }
+
+    memory.store(activity_word, call.activity().reserving(lender).word)
+    lent = stock.lend(edit memory)
+    memory.store(activity_word, call.activity().word)
+    block = lent else continue
+    request_refill(edit memory, call.level, index)
     return block
   }
 

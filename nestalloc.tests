@@ -113,8 +113,48 @@ test "stocks that can't be kept are refused" {
   plan = StockPlan { level: 2, block_size: 2000, capacity: 2 }
   expect Allocator(edit ram, Config { top_level: 1, stocks: [plan] }) fails :unknown_level(2)
   expect Allocator(edit ram, Config { top_level: 2, stocks: [plan] }) fails :memory_too_small
+  greedy = StockPlan { ..plan, minimum: 3 }
+  expect Allocator(edit ram, Config {
+    top_level: 2,
+    stocks: [greedy],
+  }) fails :minimum_above_capacity
+
   expect Allocator(edit ram, Config {
     top_level: 2,
     stocks: List.filled(33, plan),
   }) fails :too_many_stocks
+}
+
+const lenders = Config {
+  top_level: 3,
+  stocks: [
+    StockPlan { level: 1, block_size: 100, capacity: 4, minimum: 1 },
+    StockPlan { level: 3, block_size: 100, capacity: 4, minimum: 2 },
+  ],
+}
+
+test "a level borrows from below and then from above, while the lender stays above its minimum" {
+  var ram = Ram(4096)
+  allocator = Allocator(edit ram, lenders)
+  nested(allocator, edit ram, (edit inner) => {
+    expect allocator.allocate(edit inner, 2, 101) is none
+    _ = allocator.allocate(edit inner, 2, 100)
+  })
+
+  expect stock_sizes(allocator, ram) == [3, 4]
+  nested(allocator, edit ram, (edit inner) => { _ = take_all(allocator, edit inner, 2, 100) })
+  expect stock_sizes(allocator, ram) == [2, 3]
+  allocator.settle(edit ram, 0)
+  expect stock_sizes(allocator, ram) == [4, 4]
+}
+
+test "a level that's in a call doesn't lend" {
+  var ram = Ram(4096)
+  allocator = Allocator(edit ram, lenders)
+  nested(allocator, edit ram, (edit inner) => {
+    _ = allocator.enter(edit inner, 1)
+    _ = take_all(allocator, edit inner, 2, 100)
+  })
+
+  expect stock_sizes(allocator, ram) == [4, 3]
 }

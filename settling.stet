@@ -10,7 +10,7 @@ fn Allocator.leave(self, edit memory: any Memory, call: Call) {
   // free, and does its own work.
   while is_unsettled(edit memory) {
     memory.store(activity_word, call.activity().word)
-    @settle_batch(edit memory)
+    @settle_batch(edit memory, call)
     memory.store(activity_word, quiet.word)
 
     // Higher levels could keep a handler here for ever.
@@ -20,7 +20,7 @@ fn Allocator.leave(self, edit memory: any Memory, call: Call) {
 
 fn is_unsettled(edit memory: any Memory) -> Bool { memory.load(unsettled_word) != 0 }
 
-fn Allocator.settle_batch(self, edit memory: any Memory) {
+fn Allocator.settle_batch(self, edit memory: any Memory, call: Call) {
   // This is cleared first, so that an entry which the loop below misses sets it again.
   memory.store(unsettled_word, 0)
   var requested = pending.refills(edit memory)
@@ -31,7 +31,7 @@ fn Allocator.settle_batch(self, edit memory: any Memory) {
   }
 
   @apply_frees(edit memory)
-  used_whole_batch = @refill_stocks(edit memory, edit requested)
+  used_whole_batch = @refill_stocks(edit memory, call, edit requested)
   pending.set_refills(edit memory, requested)
 
   // A refill that's waiting for room isn't work that can be done. The next free tries it again.
@@ -49,12 +49,17 @@ fn Allocator.apply_frees(self, edit memory: any Memory) {
 
 // Refills the highest level first, and removes each stock that it fills from `requested`. Returns
 // whether it used up its batch.
-fn Allocator.refill_stocks(self, edit memory: any Memory, edit requested: StockSet) -> Bool {
+fn Allocator.refill_stocks(
+  self,
+  edit memory: any Memory,
+  call: Call,
+  edit requested: StockSet,
+) -> Bool {
   var allowance = Int(@batch)
   for index, stock in reverse @stocks {
     if (requested & stock_bit(index)) == 0 { continue }
     shortfall = stock.shortfall(edit memory)
-    added = @add_blocks(edit memory, stock, min(Int(shortfall), allowance))
+    added = @add_blocks(edit memory, call, stock, min(Int(shortfall), allowance))
     if added == shortfall { requested ^= stock_bit(index) }
     allowance -= added
   }
@@ -63,10 +68,18 @@ fn Allocator.refill_stocks(self, edit memory: any Memory, edit requested: StockS
 }
 
 // Returns how many blocks the heap had room for.
-fn Allocator.add_blocks(self, edit memory: any Memory, stock: Stock, wanted: Size) -> Size {
+fn Allocator.add_blocks(
+  self,
+  edit memory: any Memory,
+  call: Call,
+  stock: Stock,
+  wanted: Size,
+) -> Size {
   for added in 0..wanted {
     block = @heap.allocate(edit memory, stock.plan.block_size) else return added
+    memory.store(activity_word, call.activity().reserving(stock.plan.level).word)
     stock.deposit(edit memory, block)
+    memory.store(activity_word, call.activity().word)
   }
 
   wanted

@@ -1,4 +1,5 @@
-// The word that says which levels are inside the allocator.
+// The word that says which levels are inside the allocator, in its low half, and whose stocks are
+// reserved for a refill or a loan, in its high half.
 //
 // A call loads it, stores it with its own bit added, and puts the old value back when it leaves.
 // That needs no atomic instruction. An interrupt that comes between the load and the store runs to
@@ -16,6 +17,16 @@ pub fn Activity.entered_by(self, level: Level) -> Activity {
 }
 
 // Whether all the calls that are under way are at lower levels.
-pub fn Activity.is_below(self, level: Level) -> Bool { @word < call_bit(level) }
+pub fn Activity.is_below(self, level: Level) -> Bool { (@word & 0xffff) < call_bit(level) }
+
+pub fn Activity.reserving(self, level: Level) -> Activity {
+  Activity { word: @word | reserved_bit(level) }
+}
+
+// Whether a level isn't in a call, and no other call is working on its stocks.
+pub fn Activity.is_idle(self, level: Level) -> Bool {
+  (@word & (call_bit(level) | reserved_bit(level))) == 0
+}
 
 fn call_bit(level: Level) -> u32 { 1 << level }
+fn reserved_bit(level: Level) -> u32 { 1 << (16 + level) }

@@ -1,9 +1,11 @@
 // A level's stock of blocks of one size.
 //
-// It's a ring. The level takes from the front, and the heap's owner adds at the back. Each end is a
-// word of its own, and one store to it makes a change whole. So the level can take a block in the
-// middle of a refill.
+// It's a ring. The level takes from the front, and refills and loans happen at the back. Each end
+// is a word of its own, and one store to it makes a change whole. So the level can take a block in
+// the middle of a refill or a loan. Whoever works at the back has to reserve the level's stocks
+// first.
 import ./activity { Level }
+import ./ends { Back, Ends, back_in, front_in }
 import ./memory { Address, Memory, Ram, word_size }
 
 pub data StockPlan {
@@ -12,6 +14,8 @@ pub data StockPlan {
   block_size: u32,
   // How many blocks it has when it's full.
   capacity: u8,
+  // It lends a block to another level only if it will still have more than this many.
+  minimum: u8 = 0,
 }
 
 // Its memory has the two ends and then the slots, whose number is a power of two.
@@ -30,30 +34,53 @@ pub fn Stock.clear(self, edit memory: any Memory) {
 
 // Only the stock's own level may call this.
 pub fn Stock.withdraw(self, edit memory: any Memory) -> Address? {
-  front = u8(memory.load(@front_word()))
-  if front == u8(memory.load(@back_word())) { return none }
-  block = memory.load(@slot(front))
-  memory.store(@front_word(), front +% 1)
+  current = @load_ends(edit memory)
+  if current.size() == 0 { return none }
+  block = memory.load(@slot(current.front.position))
+  memory.store(@front_word(), current.front_after_withdrawal().word())
   block
+}
+
+// Gives a block to another level, if it can be spared.
+pub fn Stock.lend(self, edit memory: any Memory) -> Address? {
+  seen = @load_ends(edit memory)
+  if not seen.can_spare() { return none }
+
+  bid = seen.back_with_bid()
+  memory.store(@back_word(), bid.word())
+  verdict = Ends { ..seen, front: front_in(memory.load(@front_word())), back: bid }
+  closed = verdict.back_after_bid()
+  memory.store(@back_word(), closed.word())
+
+  // Nothing can refill that slot yet, since the heap's owner is this call or is stopped below it.
+  if verdict.is_granted() { memory.load(@slot(closed.position)) } else { none }
 }
 
 // How many blocks would fill the stock. For the heap's owner, that can only grow while it refills.
 pub fn Stock.shortfall(self, edit memory: any Memory) -> u8 {
-  @plan.capacity - (u8(memory.load(@back_word())) -% u8(memory.load(@front_word())))
+  @plan.capacity - @load_ends(edit memory).size()
 }
 
 // Only the heap's owner may call this, and only if there's a shortfall.
 pub fn Stock.deposit(self, edit memory: any Memory, block: Address) {
-  back = u8(memory.load(@back_word()))
-  memory.store(@slot(back), block)
-  memory.store(@back_word(), back +% 1)
+  back = back_in(memory.load(@back_word()))
+  memory.store(@slot(back.position), block)
+  memory.store(@back_word(), Back { position: back.position +% 1 }.word())
 }
 
 // The blocks in the stock, read without taking a step.
 pub fn Stock.blocks(self, ram: Ram) -> List<Address> {
-  front = u8(ram.word(@front_word()))
-  size = u8(ram.word(@back_word())) -% front
-  List.filled_by(size, index => ram.word(@slot(front +% u8(index))))
+  current = @ends_in(ram.word(@front_word()), ram.word(@back_word()))
+  List.filled_by(current.size(), index => ram.word(@slot(current.front.position +% u8(index))))
+}
+
+fn Stock.load_ends(self, edit memory: any Memory) -> Ends {
+  front = memory.load(@front_word())
+  @ends_in(front, memory.load(@back_word()))
+}
+
+fn Stock.ends_in(self, front: u32, back: u32) -> Ends {
+  Ends { front: front_in(front), back: back_in(back), minimum: @plan.minimum }
 }
 
 fn Stock.front_word(self) -> Address { @address }
