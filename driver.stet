@@ -59,12 +59,19 @@ pub fn Processor.interrupt(edit self, level: Level) {
 // These three call the allocator, at the level of the code that's running.
 
 pub fn Processor.allocate(edit self, size: Size) -> Block? {
-  @allocator.allocate(edit self, @level, size)
+  allocator = copy @allocator
+  allocator.allocate(edit self, @level, size)
 }
 
-pub fn Processor.free(edit self, take block: Block) { @allocator.free(edit self, @level, block) }
+pub fn Processor.free(edit self, take block: Block) {
+  allocator = copy @allocator
+  allocator.free(edit self, @level, block)
+}
 
-pub fn Processor.settle(edit self) { @allocator.settle(edit self, @level) }
+pub fn Processor.settle(edit self) {
+  allocator = copy @allocator
+  allocator.settle(edit self, @level)
+}
 
 pub fn Processor.census(self) -> Census { @allocator.census(@ram) }
 
