@@ -1,4 +1,4 @@
-// An account of every block, for tests and for finding leaks.
+// Ways to look into an allocator's memory, for tests, for traces and for finding leaks.
 part of nestalloc
 
 pub data Census {
@@ -38,4 +38,22 @@ pub fn Allocator.census(self, ram: Ram) -> Census {
 // How full each stock is, in order of level and then of block size. This can be read at any step.
 pub fn Allocator.stock_counts(self, ram: Ram) -> List<StockCount> {
   @stocks.map(stock => StockCount { plan: stock.plan, blocks: stock.blocks(ram).size })
+}
+
+// The parts of an allocator's memory. The heap includes the blocks that callers hold.
+pub type Area = activity | unsettled | backlog | journal(Level) | stock(StockPlan) | heap
+
+pub fn Allocator.area_of(self, address: Address) -> Area {
+  if address < unsettled_word { return :activity }
+  if address < pending.address { return :unsettled }
+  if address < journal_of(0).address { return :backlog }
+  for level in 0..=@top_level {
+    if address < journal_of(level).address + journal_size { return :journal(level) }
+  }
+
+  for stock in @stocks {
+    if address < stock.end() { return :stock(stock.plan) }
+  }
+
+  :heap
 }

@@ -1,0 +1,55 @@
+import nestalloc { Config, Level, StockPlan }
+import nestalloc/driver { Interrupt, Processor, for_each_schedule }
+import ./rig { Action, Scenario }
+import ./scenarios { full_heap, scenarios }
+
+test "the rules hold wherever two interrupts land" {
+  set_time_limit(120s)
+  scenario = scenarios[each(0..5)]
+  levels: List<Level> = [each(1, 2, 3), each(1, 2, 3)]
+  expect for_each_schedule(levels, schedule => rig.run(scenario, schedule)) > 10
+}
+
+test "the scenario of a full heap leaves no room for another block" {
+  var ram = nestalloc.Ram(full_heap.memory_size)
+  allocator = nestalloc.Allocator(edit ram, full_heap.config)
+  expect allocator.census(ram).free_bytes / 48 == full_heap.setup.size
+}
+
+type Small = u8 where it <= 4
+type HandlerLevel = Int where 1 <= it <= 3
+data SmallStock { level: HandlerLevel, block_size: u8, spare: Small, minimum: Small }
+type SmallStocks = List<SmallStock> where it.size <= 5
+type Script = List<Action> where it.size <= 8
+
+// Each interrupt comes `gap` steps after the one before, so they pile up inside each other.
+data Burst { gap: Small, wider: Small, level: HandlerLevel }
+
+test "the rules hold for any stocks, scripts and interrupts" (
+  stocks: SmallStocks,
+  scripts: [Script; 4],
+  bursts: List<Burst>,
+  batch: Small,
+) {
+  plans = stocks.map(stock => StockPlan {
+    level: stock.level,
+    block_size: stock.block_size,
+    capacity: stock.minimum + stock.spare,
+    minimum: stock.minimum,
+  })
+
+  var schedule = List<Interrupt>(), step = 0
+  for burst in bursts {
+    step += burst.gap + 5 * burst.wider
+    schedule.push(Interrupt { step, level: burst.level })
+  }
+
+  stocked = plans.sum(plan => Int(plan.capacity) * (Int(plan.block_size) + 24))
+  scenario = Scenario {
+    memory_size: u32(2048 + stocked),
+    config: Config { top_level: 3, stocks: plans, batch: u16(batch) + 1 },
+    scripts: scripts.map(script => List<Action>() + script),
+  }
+
+  expect rig.run(scenario, schedule) >= 0
+}

@@ -1,0 +1,63 @@
+// Small systems in which the levels get in each other's way.
+import nestalloc { Config, StockPlan }
+import ./rig { Scenario }
+
+// Handlers free the neighbors of the blocks that ordinary code is merging and splitting.
+pub const neighbors = Scenario {
+  memory_size: 768,
+  config: Config { top_level: 3, batch: 1 },
+  setup: List.filled(8, :allocate(24)),
+  scripts: [[:free(3), :allocate(40)], [:free(2), :free(2)], [:free(1)], [:free(0), :allocate(8)]],
+}
+
+// Each handler draws on its stock while that's being refilled.
+pub const refills = Scenario {
+  memory_size: 768,
+  config: Config {
+    top_level: 3,
+    batch: 1,
+    stocks: [
+      StockPlan { level: 1, block_size: 16, capacity: 1 },
+      StockPlan { level: 2, block_size: 16, capacity: 2 },
+      StockPlan { level: 3, block_size: 32, capacity: 1 },
+    ],
+  },
+  scripts: [[:settle], [:allocate(16)], [:allocate(16), :free(0)], [:allocate(16), :allocate(32)]],
+}
+
+// Two levels borrow from one above them, which cuts in and empties its stock.
+pub const loans_from_above = Scenario {
+  memory_size: 768,
+  config: Config {
+    top_level: 3,
+    stocks: [StockPlan { level: 3, block_size: 16, capacity: 4, minimum: 1 }],
+  },
+  scripts: [[:settle], [:allocate(16)], [:allocate(16)], List.filled(4, :allocate(16))],
+}
+
+// Two levels borrow from one below them, which may be in the middle of a call.
+pub const loans_from_below = Scenario {
+  memory_size: 768,
+  config: Config { top_level: 3, stocks: [StockPlan { level: 1, block_size: 16, capacity: 4 }] },
+  scripts: [[:settle], [:allocate(16)], [:allocate(16)], [:allocate(16), :allocate(16)]],
+}
+
+// The heap is full, so even outermost calls use the stocks, and refills have to wait for frees.
+pub const full_heap = Scenario {
+  memory_size: 720,
+  config: Config {
+    top_level: 3,
+    batch: 1,
+    stocks: [StockPlan { level: 2, block_size: 40, capacity: 3, minimum: 1 }],
+  },
+  setup: [:allocate(40), :allocate(40), :allocate(40)],
+  scripts: [[:allocate(40)], [:allocate(40)], [:allocate(40), :allocate(40)], [:free(0)]],
+}
+
+pub const scenarios: List<Scenario> = [
+  neighbors,
+  refills,
+  loans_from_above,
+  loans_from_below,
+  full_heap,
+]
