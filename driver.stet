@@ -124,7 +124,7 @@ fn is_higher(a: Level, b: Level) -> Bool { a > b }
 // Tries every way to raise one interrupt at each of `levels`, in that order, and every way to raise
 // just the first few. `run` starts afresh with the schedule that it's given, and returns how many
 // steps were taken. Returns the number of runs, which grows by about that factor with each level.
-pub fn for_each_schedule(levels: [Level], run: fn([Interrupt]) -> Size) -> Int {
+pub fn for_each_schedule<E>(levels: [Level], run: fn([Interrupt]) -> Size fails E) -> Int fails E {
   require levels.all(level => level > 0)
 
   var schedule = List<Interrupt>(), run_lengths = List<Size>(), runs = 0

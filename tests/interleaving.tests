@@ -1,4 +1,5 @@
 import nestalloc { Config, Level, StockPlan }
+import random
 import nestalloc/driver { Interrupt, Processor, for_each_schedule }
 import ./rig { Action, Scenario }
 import ./scenarios { full_heap, scenarios }
@@ -52,4 +53,44 @@ test "the rules hold for any stocks, scripts and interrupts" (
   }
 
   expect rig.run(scenario, schedule) >= 0
+}
+
+// Returns interrupts at random levels, with fewer than `max_gap` steps between them.
+fn storm(edit rng: random.Rng, top_level: Level, count: Size, max_gap: Size) -> List<Interrupt> {
+  var schedule = List<Interrupt>(), step = 0
+  for _ in 0..count {
+    step += rng.below(max_gap)
+    schedule.push(Interrupt { step, level: rng.between(1, top_level) })
+  }
+
+  schedule
+}
+
+// Long runs reuse the tickets of loans, and take the rings and the journals round many times.
+test "the rules hold through a long storm" (seed: u32) {
+  set_time_limit(120s)
+  var rng = random.new(seed)
+  base = scenarios[rng.below(scenarios.size)]
+  ordinary = List.filled_by(300, _ => if rng.chance(0.8) { Action.free(0) } else { :allocate(24) })
+  scenario = Scenario { ..base, scripts: [ordinary] + base.scripts[1..] }
+  expect rig.run(scenario, storm(edit rng, 3, 300, 2 << rng.below(7))) > 300
+}
+
+test "the rules hold with the most levels and stocks that there can be" {
+  var rng = random.new(1)
+  plans = List.filled_by(32, index => StockPlan {
+    level: index / 2,
+    block_size: u32(16 << (index % 2)),
+    capacity: if index == 31 { 255 } else { 3 },
+  })
+
+  script: List<Action> = [:allocate(32), :allocate(32), :free(7), :allocate(8), :free(0)]
+  scenario = Scenario {
+    memory_size: 1 << 15,
+    config: Config { top_level: 15, stocks: plans },
+    scripts: List.filled(16, script),
+  }
+
+  staircase = List.filled_by(15, index => Interrupt { step: 4 * (index + 1), level: index + 1 })
+  expect rig.run(scenario, staircase + storm(edit rng, 15, 400, each(8, 80, 400))) > 400
 }
