@@ -89,6 +89,8 @@ Processor<F: Firmware> is Memory {
   }
 }
 
+// allow(may-not-terminate): A handler's steps can only start a handler of a higher level, so this
+// nests at most 15 deep.
 fn Processor.begin_step(edit self, step: Step) {
   // A handler takes steps of its own, after which another interrupt may be due.
   while @raise_due() { @run_handlers() }

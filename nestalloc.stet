@@ -145,6 +145,20 @@ pub fn Allocator.settle(self, edit memory: any Memory, level: Level) {
   @leave(edit memory, @enter(edit memory, level))
 }
 
+// The most memory steps that one call by a handler can take, whatever interrupts it. The steps of
+// the handlers that do interrupt it are their own.
+pub data StepBounds { nested: Int, outermost: Int }
+
+pub fn Allocator.step_bounds(self, level: Level) -> StepBounds {
+  require level > 0
+
+  own = own_stocks(@stocks, level)
+  nested = 9 + 2 * own + 7 * (@stocks.size - own)
+  StepBounds { nested, outermost: nested + 27 + @batch_steps() }
+}
+
+fn own_stocks(all: [Stock], level: Level) -> Size { all.count(stock => stock.plan.level == level) }
+
 // A call that is under way, and the activity that it found when it began.
 data Call { level: Level, interrupted: Activity }
 
@@ -169,7 +183,12 @@ fn Allocator.allocate_from_heap(self, edit memory: any Memory, call: Call, size:
 }
 
 fn Allocator.take_from_stock(self, edit memory: any Memory, level: Level, size: Size) -> Address? {
+  claim memory.steps() - old memory.steps()
+    <= 2 * own_stocks(@stocks, level) + if result is none { 0 } else { 6 }
+
   for index, stock in @stocks {
+    invariant memory.steps() - old memory.steps() <= 2 * own_stocks(@stocks[..index], level)
+
     if stock.plan.level != level or stock.plan.block_size < size { continue }
     block = stock.withdraw(edit memory) else continue
     request_refill(edit memory, level, index)
@@ -181,7 +200,13 @@ fn Allocator.take_from_stock(self, edit memory: any Memory, level: Level, size: 
 
 // Asks the lowest level first. The loan is paid back by a refill, and not by the borrower.
 fn Allocator.borrow(self, edit memory: any Memory, call: Call, size: Size) -> Address? {
+  claim memory.steps() - old memory.steps()
+    <= 7 * (@stocks.size - own_stocks(@stocks, call.level)) + 5
+
   for index, stock in @stocks {
+    invariant memory.steps() - old memory.steps()
+      <= 7 * (index - own_stocks(@stocks[..index], call.level))
+
     // What this call saw on entry is still so. Lower levels are stopped, and higher ones have
     // always finished by the time that it takes a step.
     lender = stock.plan.level

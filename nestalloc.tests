@@ -158,3 +158,10 @@ test "a level that's in a call doesn't lend" {
 
   expect stock_sizes(allocator, ram) == [4, 3]
 }
+
+test "the step bounds follow from the configuration alone" {
+  var ram = Ram(u32(each(4096, 1 << 20)))
+  allocator = Allocator(edit ram, lenders)
+  expect allocator.step_bounds(1) == StepBounds { nested: 18, outermost: 618 }
+  expect allocator.step_bounds(2) == StepBounds { nested: 23, outermost: 623 }
+}

@@ -2,6 +2,10 @@
 part of nestalloc
 
 fn Allocator.leave(self, edit memory: any Memory, call: Call) {
+  claim if call.level > 0 {
+    memory.steps() - old memory.steps() <= if call.is_outermost() { 4 + @batch_steps() } else { 1 }
+  }
+
   memory.store(activity_word, call.interrupted.word)
   if not call.is_outermost() { return }
 
@@ -21,6 +25,8 @@ fn Allocator.leave(self, edit memory: any Memory, call: Call) {
 fn is_unsettled(edit memory: any Memory) -> Bool { memory.load(unsettled_word) != 0 }
 
 fn Allocator.settle_batch(self, edit memory: any Memory, call: Call) {
+  claim memory.steps() - old memory.steps() <= @batch_steps()
+
   // This is cleared first, so that an entry which the loop below misses sets it again.
   memory.store(unsettled_word, 0)
   var requested = pending.refills(edit memory)
@@ -41,6 +47,8 @@ fn Allocator.settle_batch(self, edit memory: any Memory, call: Call) {
 }
 
 fn Allocator.apply_frees(self, edit memory: any Memory) {
+  claim memory.steps() - old memory.steps() <= 31 * Int(@batch)
+
   for _ in 0..@batch {
     block = pending.next_free(edit memory) else return
     @heap.free(edit memory, block)
@@ -55,8 +63,14 @@ fn Allocator.refill_stocks(
   call: Call,
   edit requested: StockSet,
 ) -> Bool {
+  claim memory.steps() - old memory.steps() <= 6 * @stocks.size + 32 * Int(@batch)
+
   var allowance = Int(@batch)
   for index, stock in reverse @stocks {
+    invariant 0 <= allowance <= @batch
+    invariant memory.steps() - old memory.steps()
+      <= 6 * (@stocks.size - index) + 32 * (@batch - allowance)
+
     if (requested & stock_bit(index)) == 0 { continue }
     shortfall = stock.shortfall(edit memory)
     added = @add_blocks(edit memory, call, stock, min(Int(shortfall), allowance))
@@ -75,6 +89,9 @@ fn Allocator.add_blocks(
   stock: Stock,
   wanted: Size,
 ) -> Size {
+  claim result <= wanted
+  claim memory.steps() - old memory.steps() <= 32 * result + 4
+
   for added in 0..wanted {
     block = @heap.allocate(edit memory, stock.plan.block_size) else return added
     memory.store(activity_word, call.activity().reserving(stock.plan.level).word)
@@ -83,4 +100,10 @@ fn Allocator.add_blocks(
   }
 
   wanted
+}
+
+// The most steps that settle_batch takes. It's 13 to collect a journal, 6 to find that a stock
+// can't be refilled, 31 to apply a free, and 32 to put a block in a stock.
+fn Allocator.batch_steps(self) -> Int {
+  5 + 13 * (@top_level + 1) + 6 * @stocks.size + (31 + 32) * Int(@batch)
 }

@@ -46,6 +46,8 @@ pub fn Heap.capacity(self) -> u32 { @end - @first - word_size }
 
 // Returns a block of at least `size` bytes.
 pub fn Heap.allocate(self, edit memory: any Memory, size: Size) -> Address? {
+  claim memory.steps() - old memory.steps() <= if result is none { 4 } else { 27 }
+
   if size > @capacity() { return none }
   needed = max((u32(size) + word_size).round_up(alignment), min_span)
   (found, found_span) = try @find(edit memory, needed)
@@ -68,6 +70,8 @@ pub fn Heap.allocate(self, edit memory: any Memory, size: Size) -> Address? {
 
 // Frees a block, and merges it with any free neighbors.
 pub fn Heap.free(self, edit memory: any Memory, block: Address) {
+  claim memory.steps() - old memory.steps() <= 28
+
   header = memory.load(header_of(block))
   if is_free(header) {
     panic("a block was freed twice, or came from another allocator")
@@ -136,6 +140,8 @@ fn Heap.first_filled_bin(self, edit memory: any Memory, lowest: u32) -> u32? {
 
 // Moves the end of a free block.
 fn Heap.resize(self, edit memory: any Memory, block: Address, old_span: u32, span: u32) {
+  claim memory.steps() - old memory.steps() <= 17
+
   if bin_of(span) != bin_of(old_span) {
     @unlink(edit memory, block)
     @link(edit memory, block, bin_of(span))

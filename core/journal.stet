@@ -48,6 +48,8 @@ pub fn Journal.request_refill(self, edit memory: any Memory, stocks: StockSet) {
 
 // Removes and returns all that has been written, if there's anything. Only the heap's owner may.
 pub fn Journal.collect(self, edit memory: any Memory) -> Entries? {
+  claim memory.steps() - old memory.steps() <= 9
+
   page = memory.load(@address)
   if memory.load(page + first_field) == no_block and memory.load(page + refills_field) == 0 {
     return none

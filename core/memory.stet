@@ -13,8 +13,16 @@ pub const no_block: Address = 0
 // interrupt.
 pub trait Memory {
   size(self) -> u32
+
   load(edit self, address: Address) -> u32
+    claim @steps() <= old @steps() + 1
+
   store(edit self, address: Address, value: u32)
+    claim @steps() <= old @steps() + 1
+
+  // The steps taken so far, which claims use to bound a call. Only the memory in step_proof.stet
+  // counts them, so other memories can leave this out.
+  spec steps(self) -> Int { 0 }
 }
 
 // Memory in which nothing ever interrupts a call.

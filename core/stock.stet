@@ -43,6 +43,8 @@ pub fn Stock.withdraw(self, edit memory: any Memory) -> Address? {
 
 // Gives a block to another level, if it can be spared.
 pub fn Stock.lend(self, edit memory: any Memory) -> Address? {
+  claim memory.steps() - old memory.steps() <= if result is none { 5 } else { 6 }
+
   seen = @load_ends(edit memory)
   if not seen.can_spare() { return none }
 

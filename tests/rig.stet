@@ -17,7 +17,13 @@ pub data Scenario {
 
 // `found` is the activity word as the call began. The call is inside the allocator while it has
 // stored any other value there.
-data OpenCall { level: Level, freeing: Address?, found: u32, is_inside: Bool = false }
+data OpenCall {
+  level: Level,
+  freeing: Address?,
+  found: u32,
+  is_inside: Bool = false,
+  steps: Size = 0,
+}
 
 type Rig {
   scripts: List<List<Action>>,
@@ -62,6 +68,7 @@ Rig is Firmware {
       check_loans(level, before, cpu.allocator.stock_counts(cpu.ram))
     }
 
+    cpu.firmware.calls[cpu.firmware.calls.size - 1].steps += 1
     match step {
       :load(address) => check_access(cpu, address)
       :store(address, value) => {
@@ -101,6 +108,10 @@ fn begin_call(edit cpu: Processor<Rig>, freeing: Address?) {
 fn end_call(edit cpu: Processor<Rig>) {
   call = cpu.firmware.calls.pop() else panic("a call was begun")
   verify(not call.is_inside, "a call returned without leaving")
+  if call.level == 0 { return }
+  bounds = cpu.allocator.step_bounds(call.level)
+  bound = if cpu.firmware.is_nested(call.level) { bounds.nested } else { bounds.outermost }
+  verify(call.steps <= bound, "a handler took too many steps")
 }
 
 fn hold(edit cpu: Processor<Rig>, take block: Block) {

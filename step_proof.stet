@@ -1,0 +1,39 @@
+// This file is only here for its proofs, which bound the steps of a handler's call.
+import ./nestalloc { Address, Allocator, Block, Level, Memory }
+
+// A memory that counts its steps, and whose loads may return anything at all. So what's proved of
+// it holds whatever interrupts do to memory between the steps.
+pub type Unruly { answers: List<u32>, taken: Size = 0 }
+
+Unruly is Memory {
+  fn size(self) -> u32 { u32.max_value() }
+
+  fn load(edit self, _address: Address) -> u32 {
+    @taken += 1
+    @answers[@taken - 1]
+  }
+
+  fn store(edit self, _address: Address, _value: u32) { @taken += 1 }
+  spec fn steps(self) -> Int { @taken }
+}
+
+pub type Request = allocate(Size) | free(Block) | settle
+
+pub fn handler_calls(
+  allocator: Allocator,
+  edit memory: Unruly,
+  level: Level,
+  take request: Request,
+) {
+  require level > 0, memory.taken == 0
+
+  // A call's first step loads the activity word, which is 0 unless it has cut into another call.
+  claim if memory.answers.first() != 0 { memory.taken <= allocator.step_bounds(level).nested }
+  claim memory.taken <= allocator.step_bounds(level).outermost
+
+  match take request {
+    :allocate(size) => _ = allocator.allocate(edit memory, level, size)
+    :free(block) => allocator.free(edit memory, level, block)
+    :settle => allocator.settle(edit memory, level)
+  }
+}
