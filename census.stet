@@ -16,7 +16,7 @@ pub data StockCount { plan: StockPlan, blocks: Size }
 // Walks the whole heap, without taking a step, so it can only be used while no call is under way.
 // It panics if a block is in two places at once.
 pub fn Allocator.census(self, ram: Ram) -> Census {
-  if ram.word(activity_word) != quiet.word { panic("a census can't be taken during a call") }
+  if is_in_use(ram) { panic("a census can't be taken during a call") }
 
   var deferred = pending.frees(ram)
   for level in 0..=@top_level { deferred.append(journal_of(level).frees(ram)) }
@@ -34,6 +34,9 @@ pub fn Allocator.census(self, ram: Ram) -> Census {
     stocks: @stock_counts(ram),
   }
 }
+
+// Whether some call is under way, so that one which began now would be nested.
+pub fn is_in_use(ram: Ram) -> Bool { ram.word(activity_word) != quiet.word }
 
 // How full each stock is, in order of level and then of block size. This can be read at any step.
 pub fn Allocator.stock_counts(self, ram: Ram) -> List<StockCount> {

@@ -5,7 +5,9 @@
 
 pub module
 
-import ./nestalloc { Address, Allocator, BadConfig, Block, Census, Config, Level, Memory, Ram }
+import ./nestalloc {
+  Address, Allocator, BadConfig, Block, Census, Config, Level, Memory, Ram, is_in_use,
+}
 
 // The state that ordinary code and the handlers share, and the handlers themselves.
 pub trait Firmware: Owned {
@@ -21,6 +23,9 @@ pub type Step = load(Address) | store(Address, u32)
 // An interrupt that's raised just before a step. Steps are counted from 0, over all levels.
 pub data Interrupt { step: Size, level: Level } where level > 0
 
+// The most steps that a level took in one call, not counting those of the handlers that cut in.
+pub data LongestCalls { nested: Size = 0, outermost: Size = 0 }
+
 pub type Processor<F: Firmware> {
   pub firmware: F,
   pub ram: Ram,
@@ -29,6 +34,10 @@ pub type Processor<F: Firmware> {
   pub readonly level: Level = 0,
   // How many memory steps have been taken.
   pub readonly steps: Size = 0,
+  // The longest calls so far, for each level.
+  pub readonly longest: List<LongestCalls>,
+  // How many steps the running code has taken, leaving out those of the handlers that cut in.
+  own_steps: Size = 0,
   scheduled: Heap<Interrupt> = Heap(),
   // The interrupts that have been raised, and are waiting for the level to drop below theirs.
   raised: Heap<Level> = Heap(),
@@ -38,7 +47,8 @@ pub fn Processor.new(memory_size: u32, config: Config, take firmware: F) -> Proc
     fails BadConfig {
   var ram = Ram(memory_size)
   allocator = Allocator(edit ram, config)
-  Processor { firmware, ram, allocator: Frozen.of(allocator) }
+  longest = List.filled(config.top_level + 1, LongestCalls {})
+  Processor { firmware, ram, allocator: Frozen.of(allocator), longest }
 }
 
 // Plans an interrupt. If its step has passed, it's raised before the next one.
@@ -59,21 +69,36 @@ pub fn Processor.interrupt(edit self, level: Level) {
 // These three call the allocator, at the level of the code that's running.
 
 pub fn Processor.allocate(edit self, size: Size) -> Block? {
-  allocator = copy @allocator
-  allocator.allocate(edit self, @level, size)
+  (allocator, is_nested) = @begin_call()
+  block = allocator.allocate(edit self, @level, size)
+  @end_call(is_nested)
+  block
 }
 
 pub fn Processor.free(edit self, take block: Block) {
-  allocator = copy @allocator
+  (allocator, is_nested) = @begin_call()
   allocator.free(edit self, @level, block)
+  @end_call(is_nested)
 }
 
 pub fn Processor.settle(edit self) {
-  allocator = copy @allocator
+  (allocator, is_nested) = @begin_call()
   allocator.settle(edit self, @level)
+  @end_call(is_nested)
 }
 
 pub fn Processor.census(self) -> Census { @allocator.census(@ram) }
+
+fn Processor.begin_call(edit self) -> (Frozen<Allocator>, Bool) {
+  @own_steps = 0
+  (copy @allocator, is_in_use(@ram))
+}
+
+fn Processor.end_call(edit self, is_nested: Bool) {
+  edit calls = @longest[@level]
+  edit record = if is_nested { calls.nested } else { calls.outermost }
+  record = max(record, @own_steps)
+}
 
 Processor<F: Firmware> is Memory {
   fn size(self) -> u32 { @ram.size() }
@@ -96,6 +121,7 @@ fn Processor.begin_step(edit self, step: Step) {
   while @raise_due() { @run_handlers() }
   F.watch(edit self, step)
   @steps += 1
+  @own_steps += 1
 }
 
 // Returns whether there were any.
@@ -111,12 +137,12 @@ fn Processor.raise_due(edit self) -> Bool {
 }
 
 fn Processor.run_handlers(edit self) {
-  interrupted = @level
+  (interrupted, steps_so_far) = (@level, @own_steps)
   while @raised.peek() is some(level) and level > interrupted {
     @level = level
     @raised.pop(is_higher)
     F.handle_interrupt(edit self)
-    @level = interrupted
+    (@level, @own_steps) = (interrupted, steps_so_far)
   }
 }
 

@@ -44,6 +44,16 @@ test "an interrupt can be raised between calls" {
   expect cpu.firmware.seen == [:load(0), :store(0, 4), :store(0, 0), :load(4)]
 }
 
+test "a call's steps don't include those of the handlers that cut into it" {
+  var cpu = Processor.new(1024, Config { top_level: 2 }, Logger {})
+  cpu.schedule(Interrupt { step: 2, level: 1 })
+  cpu.schedule(Interrupt { step: 4, level: 2 })
+  cpu.settle()
+  expect cpu.steps == 10
+  expect cpu.longest
+    == [LongestCalls { outermost: 4 }, LongestCalls { nested: 3 }, LongestCalls { nested: 3 }]
+}
+
 test "every schedule is tried once, including those inside an earlier handler" {
   var tried = List<Text>()
   runs = for_each_schedule([1, 2], schedule => {
