@@ -20,6 +20,12 @@ pub trait Firmware: Owned {
 
 pub type Step = load(Address) | store(Address, u32)
 
+pub fn Step.address(self) -> Address {
+  match self {
+    :load(address) | :store(address, _) => address
+  }
+}
+
 // An interrupt that's raised just before a step. Steps are counted from 0, over all levels.
 pub data Interrupt { step: Size, level: Level } where level > 0
 

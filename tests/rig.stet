@@ -69,13 +69,8 @@ Rig is Firmware {
     }
 
     cpu.firmware.calls[cpu.firmware.calls.size - 1].steps += 1
-    match step {
-      :load(address) => check_access(cpu, address)
-      :store(address, value) => {
-        check_access(cpu, address)
-        note_store(edit cpu, address, value)
-      }
-    }
+    check_access(cpu, step.address())
+    if step is :store(address, value) { note_store(edit cpu, address, value) }
   }
 }
 
