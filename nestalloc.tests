@@ -1,3 +1,6 @@
+import sim
+import tasks
+
 const two_levels = Config { top_level: 1, batch: 2 }
 
 test "a block's bytes can be used, and freeing it gives them back" {
@@ -164,4 +167,23 @@ test "the step bounds follow from the configuration alone" {
   allocator = Allocator(edit ram, lenders)
   expect allocator.step_bounds(1) == StepBounds { nested: 18, outermost: 618 }
   expect allocator.step_bounds(2) == StepBounds { nested: 23, outermost: 623 }
+}
+
+// Calls at `level` from inside a call at level 2.
+fn panics_at(level: Level) -> Bool {
+  tasks.isolated(() => {
+    var ram = Ram(4096)
+    allocator = Allocator(edit ram, lenders)
+    _ = allocator.enter(edit ram, 2)
+    allocator.settle(edit ram, level)
+  }) catch tasks.StopReport(_) {
+    return true
+  }
+
+  false
+}
+
+test "a call at a level that couldn't be running panics" {
+  sim.allow_panics(3)
+  expect panics_at(1) and panics_at(2) and panics_at(4) and not panics_at(3)
 }
