@@ -14,6 +14,10 @@ pub fn play_loan(start: Ends, early: u8, middle: u8, late: u8) -> Outcome {
 
   // The lender is never refused a block that wasn't lent, and never gets the one that was.
   claim result.withdrawn == min(Int(early) + middle + late, stocked - Int(result.is_lent))
+
+  // Each end has moved past just the blocks that left by it.
+  claim result.ends.front.position == (start.front.position + result.withdrawn) % 256
+  claim result.ends.back.position == (Int(start.back.position) + 256 - Int(result.is_lent)) % 256
   claim result.withdrawn + Int(result.is_lent) + result.ends.size() == stocked
   claim result.ends.back.bid is none
 
@@ -36,6 +40,7 @@ pub data Outcome { ends: Ends, is_lent: Bool, withdrawn: Int }
 
 fn withdraw_up_to(edit ends: Ends, wanted: u8) -> Size {
   claim result == min(wanted, (old ends).size()) and ends.size() == (old ends).size() - result
+  claim ends.front.position == (old ends.front.position + result) % 256
   claim ends.back == old ends.back and ends.minimum == old ends.minimum
   claim ends.is_granted() == (old ends).is_granted()
   claim if ends.back.bid is none { ends.front.ticket == old ends.front.ticket }
@@ -43,6 +48,7 @@ fn withdraw_up_to(edit ends: Ends, wanted: u8) -> Size {
   spec start = ends
   for taken in 0..wanted {
     invariant ends.size() == start.size() - taken and ends.is_granted() == start.is_granted()
+    invariant ends.front.position == (start.front.position + taken) % 256
     invariant ends.back == start.back and ends.minimum == start.minimum
     invariant if ends.back.bid is none { ends.front.ticket == start.front.ticket }
 
