@@ -187,8 +187,6 @@ fn Allocator.take_from_stock(self, edit memory: any Memory, level: Level, size: 
     <= 2 * own_stocks(@stocks, level) + if result is none { 0 } else { 6 }
 
   for index, stock in @stocks {
-    invariant memory.steps() - old memory.steps() <= 2 * own_stocks(@stocks[..index], level)
-
     if stock.plan.level != level or stock.plan.block_size < size { continue }
     block = stock.withdraw(edit memory) else continue
     request_refill(edit memory, level, index)

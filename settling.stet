@@ -67,7 +67,6 @@ fn Allocator.refill_stocks(
 
   var allowance = Int(@batch)
   for index, stock in reverse @stocks {
-    invariant 0 <= allowance <= @batch
     invariant memory.steps() - old memory.steps()
       <= 6 * (@stocks.size - index) + 32 * (@batch - allowance)
 

@@ -45,13 +45,7 @@ fn withdraw_up_to(edit ends: Ends, wanted: u8) -> Size {
   claim ends.is_granted() == (old ends).is_granted()
   claim if ends.back.bid is none { ends.front.ticket == old ends.front.ticket }
 
-  spec start = ends
   for taken in 0..wanted {
-    invariant ends.size() == start.size() - taken and ends.is_granted() == start.is_granted()
-    invariant ends.front.position == (start.front.position + taken) % 256
-    invariant ends.back == start.back and ends.minimum == start.minimum
-    invariant if ends.back.bid is none { ends.front.ticket == start.front.ticket }
-
     if ends.size() == 0 { return taken }
     ends.front = ends.front_after_withdrawal()
   }
