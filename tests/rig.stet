@@ -1,6 +1,6 @@
 // Firmware that makes scripted calls, and panics at the first step that breaks one of the rules. It
 // uses only what a user of the package can, and keeps its own account of who holds what.
-import nestalloc { Address, Block, Config, Level, StockCount, bytes_of }
+import nestalloc { Address, Area, Block, Config, Level, StockCount, bytes_of }
 import nestalloc/driver { Firmware, Interrupt, Processor, Step }
 
 // `free` picks one of the blocks that are held, whichever level got it.
@@ -15,14 +15,20 @@ pub data Scenario {
   scripts: List<List<Action>>,
 }
 
-// `found` is the activity word as the call began. The call is inside the allocator while it has
-// stored any other value there.
+// The rig doesn't take the allocator's word for whether a call is under way. It notes each call
+// that a handler passes over, by using the heap or that level's stock. That was a fault if the call
+// then goes on with what it was doing.
 data OpenCall {
   level: Level,
   freeing: Address?,
+  // The activity word as the call began, which it has to put back.
   found: u32,
-  is_inside: Bool = false,
   steps: Size = 0,
+  // Whether it has done anything but read the activity word.
+  has_begun: Bool = false,
+  // Whether it has done something that only the outermost call may.
+  is_owner: Bool = false,
+  is_passed_over: Bool = false,
 }
 
 type Rig {
@@ -68,9 +74,11 @@ Rig is Firmware {
       check_loans(level, before, cpu.allocator.stock_counts(cpu.ram))
     }
 
-    cpu.firmware.calls[cpu.firmware.calls.size - 1].steps += 1
-    check_access(cpu, step.address())
-    if step is :store(address, value) { note_store(edit cpu, address, value) }
+    area = cpu.allocator.area_of(step.address())
+    cpu.firmware.check_step(step, area)
+    if area is :stock(_) and step is :store(_, _) {
+      cpu.firmware.stock_change = (cpu.level, cpu.allocator.stock_counts(cpu.ram))
+    }
   }
 }
 
@@ -79,19 +87,20 @@ fn perform(edit cpu: Processor<Rig>, action: Action) {
     :allocate(size) => {
       begin_call(edit cpu, none)
       found = cpu.allocate(size)
-      end_call(edit cpu)
-      if take found is some(block) { hold(edit cpu, take block) } else { check_refusal(cpu, size) }
+      call = end_call(edit cpu)
+      block = take found else return check_refusal(cpu, call, size)
+      hold(edit cpu, take block)
     }
     :free(pick) => if cpu.firmware.held.size > 0 {
       block = cpu.firmware.held.remove(Int(pick) % cpu.firmware.held.size)
       begin_call(edit cpu, block.address)
       cpu.free(take block)
-      end_call(edit cpu)
+      _ = end_call(edit cpu)
     }
     :settle => {
       begin_call(edit cpu, none)
       cpu.settle()
-      end_call(edit cpu)
+      _ = end_call(edit cpu)
     }
   }
 }
@@ -100,13 +109,16 @@ fn begin_call(edit cpu: Processor<Rig>, freeing: Address?) {
   cpu.firmware.calls.push(OpenCall { level: cpu.level, freeing, found: cpu.ram.word(0) })
 }
 
-fn end_call(edit cpu: Processor<Rig>) {
+fn end_call(edit cpu: Processor<Rig>) -> OpenCall {
   call = cpu.firmware.calls.pop() else panic("a call was begun")
-  verify(not call.is_inside, "a call returned without leaving")
-  if call.level == 0 { return }
-  bounds = cpu.allocator.step_bounds(call.level)
-  bound = if cpu.firmware.is_nested(call.level) { bounds.nested } else { bounds.outermost }
-  verify(call.steps <= bound, "a handler took too many steps")
+  verify(cpu.ram.word(0) == call.found, "a call returned without leaving")
+  if call.level > 0 {
+    bounds = cpu.allocator.step_bounds(call.level)
+    bound = if call.is_owner { bounds.outermost } else { bounds.nested }
+    verify(call.steps <= bound, "a handler took too many steps")
+  }
+
+  call
 }
 
 fn hold(edit cpu: Processor<Rig>, take block: Block) {
@@ -122,43 +134,35 @@ fn Rig.is_held(self, address: Address, size: u32) -> Bool {
   )
 }
 
-fn Rig.is_nested(self, level: Level) -> Bool {
-  @calls.any(call => call.level < level and call.is_inside)
-}
+fn Rig.check_step(edit self, step: Step, area: Area) {
+  verify(area != :heap or not @is_held(step.address(), 4), "the allocator touched a held block")
 
-fn check_access(cpu: Processor<Rig>, address: Address) {
-  rig = cpu.firmware
-  call = rig.calls[rig.calls.size - 1]
-  is_owner = call.is_inside and not rig.is_nested(call.level)
-  match cpu.allocator.area_of(address) {
-    :activity | :unsettled => {}
-    :backlog => verify(is_owner, "a nested call touched the backlog")
-    :journal(level) => verify(
-      is_owner or (call.is_inside and level == call.level),
-      "a nested call touched another level's journal",
-    )
-    :stock(plan) => {
-      is_busy = rig.calls.any(other => other.level == plan.level and other.is_inside)
-      verify(
-        call.is_inside and is_busy == (plan.level == call.level),
-        "a busy level's stock was touched",
-      )
-    }
-    :heap => {
-      verify(is_owner or address == call.freeing, "a nested call touched the heap")
-      verify(not rig.is_held(address, 4), "the allocator touched a block that's held")
-    }
+  edit call = @calls[@calls.size - 1]
+  call.steps += 1
+  call.has_begun = call.has_begun or area != :activity or step is :store(_, _)
+
+  // The outermost call gives up the heap while it looks for work, and may be passed over then. If
+  // it finds some, it starts afresh by clearing the unsettled word.
+  is_looking = area == :unsettled and step is :load(_)
+  starts_batch = area == :unsettled and step is :store(_, 0)
+  if starts_batch { call.is_passed_over = false }
+  verify(
+    area == :activity or is_looking or not call.is_passed_over,
+    "a handler used the heap or a level's stock in the middle of a call",
+  )
+
+  needs_heap = match area {
+    :activity | :stock(_) => false
+    :unsettled => is_looking or starts_batch
+    :backlog => true
+    :journal(level) => level != call.level
+    :heap => step.address() != call.freeing
   }
-}
 
-fn note_store(edit cpu: Processor<Rig>, address: Address, value: u32) {
-  match cpu.allocator.area_of(address) {
-    :activity => {
-      edit call = cpu.firmware.calls[cpu.firmware.calls.size - 1]
-      call.is_inside = value != call.found
-    }
-    :stock(_) => cpu.firmware.stock_change = (cpu.level, cpu.allocator.stock_counts(cpu.ram))
-    else => {}
+  call.is_owner = call.is_owner or needs_heap
+  for edit lower in @calls[..@calls.size - 1] {
+    uses_its_stock = area is :stock(plan) and plan.level == lower.level
+    if lower.has_begun and (needs_heap or uses_its_stock) { lower.is_passed_over = true }
   }
 }
 
@@ -172,8 +176,8 @@ fn check_loans(level: Level, before: [StockCount], after: [StockCount]) {
 }
 
 // An outermost call is left out, since it may have refilled its stock on the way out.
-fn check_refusal(cpu: Processor<Rig>, size: Size) {
-  if not cpu.firmware.is_nested(cpu.level) { return }
+fn check_refusal(cpu: Processor<Rig>, call: OpenCall, size: Size) {
+  if call.is_owner { return }
   for count in cpu.allocator.stock_counts(cpu.ram) {
     if count.plan.level == cpu.level and count.plan.block_size >= size {
       verify(count.blocks == 0, "a level was refused a block from its own stock")
