@@ -6,7 +6,7 @@ import ./scenarios { full_heap, scenarios }
 
 test "the rules hold wherever two interrupts land" {
   set_time_limit(120s)
-  scenario = scenarios[each(0..5)]
+  scenario = scenarios[each(0..scenarios.size)]
   levels: List<Level> = [each(1, 2, 3), each(1, 2, 3)]
   expect for_each_schedule(levels, schedule => rig.run(scenario, schedule)) > 10
 }

@@ -29,6 +29,9 @@ data OpenCall {
   // Whether it has done something that only the outermost call may.
   is_owner: Bool = false,
   is_passed_over: Bool = false,
+  // Whether a stock has gained a block since it began.
+  saw_refill: Bool = false,
+  last_area: Area = :activity,
 }
 
 type Rig {
@@ -71,7 +74,7 @@ Rig is Firmware {
 
   fn watch(edit cpu: Processor<Rig>, step: Step) {
     if cpu.firmware.stock_change.take() is some((level, before)) {
-      check_loans(level, before, cpu.allocator.stock_counts(cpu.ram))
+      cpu.firmware.check_stocks(level, before, cpu.allocator.stock_counts(cpu.ram))
     }
 
     area = cpu.allocator.area_of(step.address())
@@ -139,6 +142,7 @@ fn Rig.check_step(edit self, step: Step, area: Area) {
 
   edit call = @calls[@calls.size - 1]
   call.steps += 1
+  call.last_area = area
   call.has_begun = call.has_begun or area != :activity or step is :store(_, _)
 
   // The outermost call gives up the heap while it looks for work, and may be passed over then. If
@@ -166,23 +170,43 @@ fn Rig.check_step(edit self, step: Step, area: Area) {
   }
 }
 
-fn check_loans(level: Level, before: [StockCount], after: [StockCount]) {
+// Compares the stocks before and after a store by `level`.
+fn Rig.check_stocks(edit self, level: Level, before: [StockCount], after: [StockCount]) {
   for index, count in after {
     verify(count.blocks <= count.plan.capacity, "a stock overflowed")
     if count.plan.level != level and count.blocks < before[index].blocks {
       verify(count.blocks > count.plan.minimum, "a loan didn't leave a stock above its minimum")
     }
+
+    if count.blocks > before[index].blocks {
+      for edit call in @calls { call.saw_refill = true }
+    }
   }
 }
 
-// An outermost call is left out, since it may have refilled its stock on the way out.
+// If nothing was refilled during the call, each stock had at least what it has now when it was
+// asked.
 fn check_refusal(cpu: Processor<Rig>, call: OpenCall, size: Size) {
-  if call.is_owner { return }
+  if call.saw_refill { return }
   for count in cpu.allocator.stock_counts(cpu.ram) {
-    if count.plan.level == cpu.level and count.plan.block_size >= size {
+    if count.plan.block_size < size { continue }
+    if count.plan.level == call.level {
       verify(count.blocks == 0, "a level was refused a block from its own stock")
+    } else if not cpu.firmware.calls.any(lower => lower.may_stop_loan(count.plan.level)) {
+      verify(
+        count.blocks - 1 <= count.plan.minimum,
+        "a call was refused what an idle level could lend",
+      )
     }
   }
+}
+
+// Whether this call is the lender's own, or may be refilling or borrowing from one of its stocks.
+// Each stretch of that begins with a store to the activity word, other than the one that enters.
+fn OpenCall.may_stop_loan(self, lender: Level) -> Bool {
+  (@level == lender and @has_begun)
+    or (@last_area is :stock(plan) and plan.level == lender)
+    or (@last_area == :activity and @steps > 2)
 }
 
 // A free that was lost would leave a block that nobody holds, and the census itself panics at one

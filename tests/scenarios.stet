@@ -42,6 +42,21 @@ pub const loans_from_below = Scenario {
   scripts: [[:settle], [:allocate(16)], [:allocate(16)], [:allocate(16), :allocate(16)]],
 }
 
+// A borrower has several lenders to try, any of which may be in a call, being refilled or too low.
+pub const many_lenders = Scenario {
+  memory_size: 768,
+  config: Config {
+    top_level: 3,
+    batch: 1,
+    stocks: [
+      StockPlan { level: 0, block_size: 16, capacity: 3, minimum: 1 },
+      StockPlan { level: 1, block_size: 16, capacity: 2 },
+      StockPlan { level: 2, block_size: 16, capacity: 2 },
+    ],
+  },
+  scripts: [[:settle], [:allocate(16)], [:allocate(16)], [:allocate(16), :allocate(16)]],
+}
+
 // The heap is full, so even outermost calls use the stocks, and refills have to wait for frees.
 pub const full_heap = Scenario {
   memory_size: 720,
@@ -59,5 +74,6 @@ pub const scenarios: List<Scenario> = [
   refills,
   loans_from_above,
   loans_from_below,
+  many_lenders,
   full_heap,
 ]
