@@ -4,6 +4,8 @@ part of nestalloc
 pub data Census {
   // The bytes in the heap's free blocks, counting their headers.
   free_bytes: Int,
+  // The same for the largest of them.
+  largest_free: Int,
   // The addresses of the blocks that callers hold, in order.
   held: List<Address>,
   // How many frees have been deferred and not yet applied.
@@ -21,14 +23,15 @@ pub fn Allocator.census(self, ram: Ram) -> Census {
   var deferred = pending.frees(ram)
   for level in 0..=@top_level { deferred.append(journal_of(level).frees(ram)) }
 
-  (in_use, free_bytes) = @heap.walk(ram)
+  (in_use, gaps) = @heap.walk(ram)
   var held = Set.of(in_use)
   for block in deferred + @stocks.flat_map(stock => stock.blocks(ram)) {
     if not held.swap_remove(block) { panic("the block at {block} is in two places") }
   }
 
   Census {
-    free_bytes,
+    free_bytes: gaps.sum(),
+    largest_free: gaps.max() else 0,
     held: held.keys().sorted(),
     deferred: deferred.size,
     stocks: @stock_counts(ram),

@@ -17,6 +17,18 @@ test "a block's bytes can be used, and freeing it gives them back" {
   expect allocator.census(ram) == before
 }
 
+test "a census counts the free bytes, and the largest run of them" {
+  var ram = Ram(4096)
+  allocator = Allocator(edit ram, two_levels)
+  whole = allocator.census(ram).free_bytes
+  block = try allocator.allocate(edit ram, 0, 100)
+  _ = allocator.allocate(edit ram, 0, 20)
+  allocator.free(edit ram, 0, take block)
+
+  census = allocator.census(ram)
+  expect census.free_bytes == whole - 24 and census.largest_free == whole - 24 - 104
+}
+
 test "a memory that's too small is refused" {
   var ram = Ram(u32(each(0..64)))
   expect Allocator(edit ram, two_levels) fails :memory_too_small

@@ -98,17 +98,17 @@ pub fn Heap.free(self, edit memory: any Memory, block: Address) {
   }
 }
 
-// Returns the blocks that are in use and the total span of the others, for a census between calls.
-pub fn Heap.walk(self, ram: Ram) -> (List<Address>, Int) {
-  var in_use = List<Address>(), free_bytes = 0, block = @first
+// Returns the blocks that are in use and the spans of the others, for a census between calls.
+pub fn Heap.walk(self, ram: Ram) -> (List<Address>, List<Int>) {
+  var in_use = List<Address>(), gaps = List<Int>(), block = @first
   while block != @end {
     header = ram.word(header_of(block))
     if span_in(header) < min_span { panic("the header of the block at {block} is damaged") }
-    if is_free(header) { free_bytes += span_in(header) } else { in_use.push(block) }
+    if is_free(header) { gaps.push(span_in(header)) } else { in_use.push(block) }
     block += span_in(header)
   }
 
-  (in_use, free_bytes)
+  (in_use, gaps)
 }
 
 // Returns a free block and its span. It tries the first block of the span's own bin, which lets a

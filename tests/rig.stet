@@ -1,6 +1,6 @@
 // Firmware that makes scripted calls, and panics at the first step that breaks one of the rules. It
 // uses only what a user of the package can, and keeps its own account of who holds what.
-import nestalloc { Address, Area, Block, Config, Level, StockCount, bytes_of }
+import nestalloc { Address, Area, Block, Census, Config, Level, StockCount, bytes_of, is_in_use }
 import nestalloc/driver { Firmware, Interrupt, Processor, Step }
 
 // `free` picks one of the blocks that are held, whichever level got it.
@@ -23,6 +23,9 @@ data OpenCall {
   freeing: Address?,
   // The activity word as the call began, which it has to put back.
   found: u32,
+  // The census as a handler's call began, if one could be taken.
+  before: Census?,
+  is_interrupted: Bool = false,
   steps: Size = 0,
   // Whether it has done anything but read the activity word.
   has_begun: Bool = false,
@@ -31,11 +34,14 @@ data OpenCall {
   is_passed_over: Bool = false,
   // Whether a stock has gained a block since it began.
   saw_refill: Bool = false,
+  // How many blocks it has put in stocks itself.
+  refilled: Size = 0,
   last_area: Area = :activity,
 }
 
 type Rig {
   scripts: List<List<Action>>,
+  batch: Size,
   held: List<Block> = [],
   calls: List<OpenCall> = [],
   // The level that stored to a stock in the last step, and the counts from before that step.
@@ -44,7 +50,8 @@ type Rig {
 
 // Returns the number of steps at which an interrupt could have come.
 pub fn run(scenario: Scenario, schedule: [Interrupt]) -> Size {
-  var cpu = Processor.new(scenario.memory_size, scenario.config, Rig { scripts: scenario.scripts })
+  rig = Rig { scripts: scenario.scripts, batch: scenario.config.batch }
+  var cpu = Processor.new(scenario.memory_size, scenario.config, take rig)
   for action in scenario.setup { perform(edit cpu, action) }
 
   start = cpu.steps
@@ -54,7 +61,9 @@ pub fn run(scenario: Scenario, schedule: [Interrupt]) -> Size {
 
   for action in scenario.scripts[0] {
     perform(edit cpu, action)
-    verify(census_checked(cpu).deferred == 0, "ordinary code left a free unsettled")
+    census = census_checked(cpu)
+    verify(census.deferred == 0, "ordinary code left a free unsettled")
+    verify(not could_refill(census), "ordinary code left a stock that the heap has room for")
   }
 
   steps = cpu.steps - start
@@ -109,7 +118,14 @@ fn perform(edit cpu: Processor<Rig>, action: Action) {
 }
 
 fn begin_call(edit cpu: Processor<Rig>, freeing: Address?) {
-  cpu.firmware.calls.push(OpenCall { level: cpu.level, freeing, found: cpu.ram.word(0) })
+  for edit lower in cpu.firmware.calls { lower.is_interrupted = true }
+  is_quiet = not is_in_use(cpu.ram)
+  verify(
+    is_quiet or cpu.firmware.calls.any(lower => lower.has_begun),
+    "the heap was never given up",
+  )
+  before: Census? = if cpu.level > 0 and is_quiet { cpu.census() } else { none }
+  cpu.firmware.calls.push(OpenCall { level: cpu.level, freeing, found: cpu.ram.word(0), before })
 }
 
 fn end_call(edit cpu: Processor<Rig>) -> OpenCall {
@@ -121,7 +137,29 @@ fn end_call(edit cpu: Processor<Rig>) -> OpenCall {
     verify(call.steps <= bound, "a handler took too many steps")
   }
 
+  if call.before is some(before) and not call.is_interrupted { check_batch(cpu, call, before) }
   call
+}
+
+// An outermost handler does a whole batch of the work that's waiting, whichever level it's for.
+fn check_batch(cpu: Processor<Rig>, call: OpenCall, before: Census) {
+  (after, batch) = (cpu.census(), cpu.firmware.batch)
+  verify(
+    after.deferred == max(before.deferred - batch, 0),
+    "a handler didn't apply a batch of frees",
+  )
+  verify(call.refilled == batch or not could_refill(after), "a handler didn't refill a batch")
+}
+
+fn could_refill(census: Census) -> Bool {
+  census.stocks.any(
+    count => count.blocks < count.plan.capacity and has_room(census, count.plan.block_size)
+  )
+}
+
+// A block has a header of 4 bytes. A large one may need the margin that NOTES.md gives.
+fn has_room(census: Census, size: Size) -> Bool {
+  census.largest_free >= if size + 4 <= 256 { size + 4 } else { size + size / 16 + 16 }
 }
 
 fn hold(edit cpu: Processor<Rig>, take block: Block) {
@@ -179,7 +217,10 @@ fn Rig.check_stocks(edit self, level: Level, before: [StockCount], after: [Stock
     }
 
     if count.blocks > before[index].blocks {
-      for edit call in @calls { call.saw_refill = true }
+      for edit call in @calls {
+        call.saw_refill = true
+        if call.level == level { call.refilled += 1 }
+      }
     }
   }
 }
@@ -187,6 +228,10 @@ fn Rig.check_stocks(edit self, level: Level, before: [StockCount], after: [Stock
 // If nothing was refilled during the call, each stock had at least what it has now when it was
 // asked.
 fn check_refusal(cpu: Processor<Rig>, call: OpenCall, size: Size) {
+  if call.before is some(before) and not call.is_interrupted {
+    verify(not has_room(before, size), "an outermost handler was refused what the heap had")
+  }
+
   if call.saw_refill { return }
   for count in cpu.allocator.stock_counts(cpu.ram) {
     if count.plan.block_size < size { continue }
@@ -211,7 +256,7 @@ fn OpenCall.may_stop_loan(self, lender: Level) -> Bool {
 
 // A free that was lost would leave a block that nobody holds, and the census itself panics at one
 // that was applied and is still listed.
-fn census_checked(cpu: Processor<Rig>) -> nestalloc.Census {
+fn census_checked(cpu: Processor<Rig>) -> Census {
   census = cpu.census()
   verify(census.held == cpu.firmware.held.map(block => block.address).sorted(), "a block was lost")
   census
