@@ -123,6 +123,64 @@ test "a stock serves an outermost call when the heap is empty, and is refilled b
   expect stock_sizes(allocator, ram) == [3, 2]
 }
 
+// The stocks are listed out of order, since their order in a config mustn't matter.
+const three_ranks = Config {
+  top_level: 3,
+  batch: 1,
+  stocks: [
+    StockPlan { level: 2, block_size: 100, capacity: 1 },
+    StockPlan { level: 3, block_size: 100, capacity: 1 },
+    StockPlan { level: 1, block_size: 100, capacity: 1 },
+  ],
+}
+
+// Returns blocks that leave a hole of the stocks' size each. Either end's level may ask first.
+fn drain_ranks(allocator: Allocator, edit ram: Ram) -> List<Block> {
+  var blocks = List<Block>()
+  for level in each([1, 2, 3], [3, 2, 1]) {
+    blocks.append(take_all(allocator, edit ram, level, 100))
+  }
+
+  expect stock_sizes(allocator, ram) == [0, 0, 0]
+  blocks
+}
+
+test "when the heap has room for one refill, the highest level gets it, whoever made the room" {
+  var ram = Ram(4096)
+  allocator = Allocator(edit ram, Config { ..three_ranks, batch: 8 })
+  var blocks = drain_ranks(allocator, edit ram)
+  level = each(0..=3)
+  for filled in [[0, 0, 1], [0, 1, 1], [1, 1, 1]] {
+    allocator.free(edit ram, level, blocks.remove(0))
+    expect stock_sizes(allocator, ram) == filled
+  }
+}
+
+test "a handler's batch goes to the highest level that's short, which needn't be its own" {
+  var ram = Ram(4096)
+  allocator = Allocator(edit ram, three_ranks)
+  nested(allocator, edit ram, (edit inner) => {
+    for level in 1..=3 { _ = allocator.allocate(edit inner, level, 100) }
+  })
+
+  level = each(1..=3)
+  for filled in [[0, 0, 1], [0, 1, 1], [1, 1, 1]] {
+    allocator.settle(edit ram, level)
+    expect stock_sizes(allocator, ram) == filled
+  }
+}
+
+test "a stock that the heap has no room for doesn't hold up a lower level's" {
+  var ram = Ram(4096)
+  large = StockPlan { level: 2, block_size: 500, capacity: 1 }
+  small = StockPlan { level: 1, block_size: 100, capacity: 1 }
+  allocator = Allocator(edit ram, Config { top_level: 2, stocks: [large, small] })
+  var blocks = take_all(allocator, edit ram, 1, 100)
+  _ = allocator.allocate(edit ram, 2, 500)
+  allocator.free(edit ram, 0, blocks.remove(0))
+  expect stock_sizes(allocator, ram) == [1, 0]
+}
+
 test "stocks that can't be kept are refused" {
   var ram = Ram(4096)
   plan = StockPlan { level: 2, block_size: 2000, capacity: 2 }
