@@ -71,7 +71,7 @@ Sets and addresses each fit in a word, so there can be 16 levels, 32 stocks of u
 
 ## What's proved
 - A handler's call that returns has kept within those bounds, whatever its loads returned, and so whatever interrupted it (step_proof.stet).
-- The arithmetic of a loan, however many blocks the lender takes in the middle of it: a block is lent exactly when the lender stays above its minimum, the lender can take all the others, and no block is counted twice or lost (core/loan_proof.stet). That the loads and stores follow this arithmetic, one borrower at a time, is only tested.
+- A loan, with the loads and stores that it really makes, however many blocks the lender takes before each of them: a block is lent exactly when the lender stays above its minimum, the lender can take all the others, and no block is given twice or lost (core/stock_proof.stet). That there's one borrower at a time is only tested.
 
 ## What's only tested
 tests/rig.stet watches every step, and checks that:
