@@ -22,6 +22,7 @@ pub data StockPlan {
 
 // Its memory has the two ends and then the slots, whose number is a power of two.
 pub type Stock { pub readonly plan: StockPlan, address: Address, slot_mask: u8 }
+  claim @plan.capacity <= @slot_mask + 1 and (@slot_mask & (@slot_mask +% 1)) == 0
 
 pub fn Stock.new(plan: StockPlan, address: Address) -> Stock {
   Stock { plan, address, slot_mask: u8((1 << max(Int(plan.capacity) - 1, 0).bit_width()) - 1) }

@@ -77,6 +77,67 @@ pub fn Contended.lend(edit self) -> Address? {
   lent
 }
 
+// Finds how many blocks are missing, as the heap's owner does before a refill.
+pub fn Contended.shortfall(edit self) -> u8 {
+  proved require @is_fresh(), @blocks().size <= @stock.plan.capacity
+
+  // It counts every block that was missing when it began, and never more than will fit.
+  claim (old self).blocks().size + result >= @stock.plan.capacity
+  claim @blocks().size + result <= @stock.plan.capacity
+  claim @taken + @blocks() == (old self).blocks()
+  claim never panics
+
+  stock = @stock
+  missing = stock.shortfall(edit self)
+  prove @is_in_order() and @slots() == (old self).slots()
+  prove @taken.size + @ends().size() == (old self).ends().size()
+  prove @taken == (old self).blocks()[..@taken.size]
+  prove @blocks() == (old self).blocks()[@taken.size..]
+  missing
+}
+
+// Adds a block, as the heap's owner does.
+pub fn Contended.deposit(edit self, block: Address) {
+  proved require @is_fresh(), @blocks().size < @stock.plan.capacity
+
+  spec stocked = (old self).blocks()
+
+  // The block joins the others, and none of them is overwritten or given twice.
+  claim @taken + @blocks() == stocked + [block]
+
+  // The refill doesn't keep the stock's level from any block that was there.
+  claim @taken.size == min(@asked(), stocked.size)
+  claim @ends().back.bid is none
+  claim never panics
+
+  spec start = @ends()
+  spec before = self
+  prove every back: Back { back_in(back.word()) == back }
+  prove every i in 0..stocked.size {
+    not @stock.shares_slot(u8((@origin + i) % 256), start.back.position)
+  } by {
+    slots_differ(@stock, start.back.position, u8((@origin + i) % 256))
+  }
+
+  stock = @stock
+  stock.deposit(edit self, block)
+  spec last = drawn(drawn(drawn(start, @bursts[0]), @bursts[1]), @bursts[2])
+  prove @ends() == Ends { ..last, back: Back { position: start.back.position +% 1 } }
+  prove @is_in_order()
+  prove @taken.size + @ends().size() == stocked.size + 1
+  prove every i in 0..stocked.size { @block_at(@origin + i) == stocked[i] }
+  prove @block_at(@origin + stocked.size) == block
+  prove @taken == stocked[..@taken.size]
+  prove @blocks() == (stocked + [block])[@taken.size..]
+}
+
+spec fn Stock.shares_slot(self, a: u8, b: u8) -> Bool { (a & @slot_mask) == (b & @slot_mask) }
+
+proof fn slots_differ(stock: Stock, a: u8, b: u8) {
+  require 0 < a -% b <= stock.slot_mask
+  claim not stock.shares_slot(b, a)
+}
+
 // How many blocks the stock's level has asked for so far.
 spec fn Contended.asked(self) -> Int {
   claim if @step == 0 { result == 0 }
@@ -152,6 +213,21 @@ spec fn Contended.follows(self, before: Contended) -> Bool {
 
 spec fn Contended.next_ends(self) -> Ends { drawn(@ends(), @bursts.get(@step) else 0) }
 
+// Whether one slot has been given a value. That keeps the order if no taken block was in it.
+spec fn Contended.has_stored(self, before: Contended, position: u8, value: u32) -> Bool {
+  (every other: u8 {
+    slot_in(@stock, @slots(), other)
+      == if @stock.shares_slot(other, position) {
+        value
+      } else {
+        slot_in(@stock, before.slots(), other)
+      }
+  })
+    and (@is_in_order()
+      or not before.is_in_order()
+      or any i in 0..@taken.size { @stock.shares_slot(u8((@origin + i) % 256), position) })
+}
+
 // Nothing cuts into a withdrawal, since other levels leave a stock alone while its level is in a
 // call.
 fn Contended.interrupt(edit self) {
@@ -199,6 +275,12 @@ Contended is Memory {
       @ends() == Ends { ..(old self).next_ends(), back: back_in(value) }
         and @slots() == (old self).slots()
         and (not (old self).is_in_order() or @is_in_order())
+    }
+
+    claim every position: u8 {
+      if address == (old @stock).slot(position) {
+        @ends() == (old self).next_ends() and @has_stored(old self, position, value)
+      }
     }
 
     @interrupt()
