@@ -10,7 +10,10 @@
 //
 // `next` links the free blocks of one bin, and `referrer` is the address of the word that links to
 // this one. Two free blocks are never neighbors.
-import ./memory { Address, Memory, Ram, no_block, word_size }
+
+part heap_proof, layout_proof, list_proof
+
+import ./memory { Address, Memory, Ram, clear_words, no_block, word_size }
 
 const alignment: u32 = 8
 const min_span: u32 = 4 * word_size
@@ -34,7 +37,7 @@ pub fn Heap.new(edit memory: any Memory, start: Address) -> Heap? {
   if end < first + min_span { return none }
 
   heap = Heap { summary: start, bitmap, bins, first, end }
-  for address in start..first by word_size { memory.store(address, 0) }
+  clear_words(edit memory, start, first)
   memory.store(header_of(end), follows_free_flag)
   heap.link(edit memory, first, bin_of(end - first))
   tag_as_free(edit memory, first, end - first)

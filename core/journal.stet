@@ -6,7 +6,7 @@
 //
 // Deferred blocks are linked through their own first words, and a refill request is one bit for a
 // stock, so a journal can't fill up.
-import ./memory { Address, Memory, Ram, no_block, word_size }
+import ./memory { Address, Memory, Ram, clear_words, no_block, word_size }
 
 // A journal is one word with the address of its open page, and then the two pages.
 pub data Journal { address: Address }
@@ -29,7 +29,7 @@ pub const max_stocks = 32
 pub data Entries { frees: Chain, refills: StockSet }
 
 pub fn Journal.clear(self, edit memory: any Memory) {
-  for address in @address..@address + journal_size by word_size { memory.store(address, 0) }
+  clear_words(edit memory, @address, @address + journal_size)
   memory.store(@address, @page(0))
 }
 

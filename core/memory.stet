@@ -25,6 +25,10 @@ pub trait Memory {
   spec steps(self) -> Int { 0 }
 }
 
+pub fn clear_words(edit memory: any Memory, start: Address, end: Address) {
+  for address in start..end by word_size { memory.store(address, 0) }
+}
+
 // Memory in which nothing ever interrupts a call.
 pub type Ram { pub bytes: List<u8> }
 
