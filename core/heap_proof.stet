@@ -246,7 +246,7 @@ pub fn Heap.staged_free(self, edit memory: Fenced, edit layout: ProofOnly<Layout
     prove @only_lists_differ(flagged, memory, was.lists.with_block(start, 0))
     @proved_tag(edit memory, proof_only(after.lists), block, span)
     prove @only_lists_differ(
-      before.merged(block, following, start, stop),
+      with_merged_tags(before, block, following, start, stop),
       memory,
       was.lists.with_block(start, 0),
     )
@@ -265,7 +265,7 @@ pub fn Heap.staged_free(self, edit memory: Fenced, edit layout: ProofOnly<Layout
       previous_span + span,
     )
     prove @only_lists_differ(
-      before.merged(block, following, start, stop),
+      with_merged_tags(before, block, following, start, stop),
       memory,
       was.lists.with_block(start, 0),
     )
@@ -403,7 +403,7 @@ fn Heap.staged_resize(
   proved require lists.bin(block) == bin_for(old_span)
   claim never panics
   claim @has_lists(memory, lists.moved(block, span))
-  claim @only_lists_differ((old memory).tagged(block, span), memory, lists)
+  claim @only_lists_differ(with_tags(old memory, block, span), memory, lists)
 
   spec before = memory
   proof @neighbors_are_linked(before, lists, block)
@@ -422,11 +422,11 @@ fn Heap.staged_resize(
 fn Heap.proved_tag(self, edit memory: Fenced, lists: ProofOnly<Lists>, block: Address, span: u32) {
   proved require @has_lists(memory, lists), @can_tag(memory, lists, block, span)
   claim never panics
-  claim identical(memory, (old memory).tagged(block, span)) and @has_lists(memory, lists)
+  claim identical(memory, with_tags(old memory, block, span)) and @has_lists(memory, lists)
 
   spec before = memory
   tag_as_free(edit memory, block, span)
-  prove identical(memory, before.tagged(block, span))
+  prove identical(memory, with_tags(before, block, span))
   prove every other, _ in lists.bins { other % 8 == 0 } by {
     @neighbors_are_linked(before, lists, other)
   }

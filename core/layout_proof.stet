@@ -134,10 +134,10 @@ spec fn Lists.moved(self, block: Address, span: Int) -> Lists {
   }
 }
 
-spec fn Fenced.tagged(self, block: Address, span: Int) -> Fenced {
+spec fn with_tags(memory: Fenced, block: Address, span: Int) -> Fenced {
   require 0 <= span < (1 << 32) - 1
 
-  @with_word(block - 4, u32(span + 1)).with_word(block + span - 8, u32(span))
+  memory.with_word(block - 4, u32(span + 1)).with_word(block + span - 8, u32(span))
 }
 
 // Whether a free block's tags can be written without touching the fence or a link.
@@ -351,13 +351,19 @@ proof fn reads_header(header: u32) {
 }
 
 // The tags that `allocate` writes, apart from what it does to the lists.
-spec fn Fenced.cut(self, layout: Layout, block: Address, stop: Address, needed: u32) -> Fenced {
+spec fn with_cut_tags(
+  memory: Fenced,
+  layout: Layout,
+  block: Address,
+  stop: Address,
+  needed: u32,
+) -> Fenced {
   require block + needed <= stop, 2 <= layout.header(stop) < 1 << 32, needed + 2 < 1 << 32
 
-  cleared = @with_word(stop - 4, u32(layout.header(stop) - 2))
+  cleared = memory.with_word(stop - 4, u32(layout.header(stop) - 2))
   rest = stop - block - needed
   if rest < 16 { return cleared.with_word(block - 4, u32(stop - block)) }
-  cleared.tagged(block, rest).with_word(block + rest - 4, u32(needed + 2))
+  with_tags(cleared, block, rest).with_word(block + rest - 4, u32(needed + 2))
 }
 
 proof fn Heap.cut_has_tags(
@@ -371,7 +377,11 @@ proof fn Heap.cut_has_tags(
 ) {
   require @is_whole(before, layout), layout.lists.has(block), stop == block + layout.span(block)
   require needed % 8 == 0, 16 <= needed <= layout.span(block), 2 <= layout.header(stop) < 1 << 32
-  require @only_lists_differ(before.cut(layout, block, stop, needed), memory, layout.lists)
+  require @only_lists_differ(
+    with_cut_tags(before, layout, block, stop, needed),
+    memory,
+    layout.lists,
+  )
 
   spec after = layout.cut(block, stop, needed)
   claim @has_tags(memory, after)
@@ -403,8 +413,8 @@ proof fn Heap.cut_has_tags(
 }
 
 // The tags that `free` writes, apart from what it does to the lists.
-spec fn Fenced.merged(
-  self,
+spec fn with_merged_tags(
+  memory: Fenced,
   block: Address,
   following: Address,
   start: Address,
@@ -413,13 +423,13 @@ spec fn Fenced.merged(
   require start <= stop, stop - start < (1 << 32) - 1
 
   flagged = if stop == following {
-    @with_word(stop - 4, @at(stop - 4) | follows_free_flag)
+    memory.with_word(stop - 4, memory.at(stop - 4) | follows_free_flag)
   } else {
-    self
+    memory
   }
 
   marked = if start == block { flagged } else { flagged.with_word(block - 4, free_flag) }
-  marked.tagged(start, stop - start)
+  with_tags(marked, start, stop - start)
 }
 
 // Whether freeing `block` makes a free block from `start` to `stop`.
@@ -451,7 +461,7 @@ proof fn Heap.merge_has_tags(
   require @is_whole(before, layout), layout.merges(block, following, start, stop)
   require not (block <= before.fence < following)
   require @only_lists_differ(
-    before.merged(block, following, start, stop),
+    with_merged_tags(before, block, following, start, stop),
     memory,
     layout.lists.with_block(start, 0),
   )

@@ -1,26 +1,7 @@
 // Proofs that the heap's free lists, and the bitmap that says which are empty, stay whole.
 part of heap
 
-// A memory that panics at a step on the word at `fence`, or at an address that isn't a word's.
-pub type Fenced { cells: List<u32>, fence: Int }
-
-Fenced is Memory {
-  fn size(self) -> u32 { u32(@cells.size) }
-  fn load(edit self, address: Address) -> u32 { @cells[@checked(address)] }
-
-  fn store(edit self, address: Address, value: u32) {
-    claim identical(self, (old self).with_word(address, value))
-
-    @cells[@checked(address)] = value
-  }
-}
-
-fn Fenced.checked(self, address: Address) -> Address {
-  if address % 4 != 0 or address == @fence { panic("the heap touched what isn't its own") }
-  address
-}
-
-spec fn Fenced.at(self, address: Int) -> u32 { @cells.get(address) else 0 }
+import ./fenced { Fenced }
 
 spec fn bin_for(span: Int) -> Int {
   opaque
@@ -169,22 +150,6 @@ spec fn Heap.has_lists(self, memory: Fenced, lists: Lists) -> Bool {
 spec fn Heap.only_lists_differ(self, before: Fenced, after: Fenced, lists: Lists) -> Bool {
   after.fence == before.fence and after.cells.size == before.cells.size and every address: Int {
     address < @first - 4 or lists.has_link_at(address) or after.at(address) == before.at(address)
-  }
-}
-
-spec fn Fenced.with_word(self, address: Int, value: u32) -> Fenced {
-  opaque
-
-  claim result.fence == @fence and result.cells.size == @cells.size
-  claim every other: Int {
-    result.at(other)
-      == if other == address and 0 <= address < @cells.size { value } else { @at(other) }
-  }
-
-  if 0 <= address < @cells.size {
-    Fenced { ..self, cells: @cells.with_item_at(address, value) }
-  } else {
-    self
   }
 }
 

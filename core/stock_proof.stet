@@ -3,19 +3,20 @@
 part of stock
 
 import ./ends { Front }
-import ./words { Words }
+import ./fenced { Fenced }
 
 // A memory that holds a stock. Before step n, the stock's level asks for `bursts[n]` blocks.
 pub type Contended {
   stock: Stock,
-  words: Words,
+  words: Fenced,
   bursts: [u8; 6],
   step: Size,
   // The blocks that the stock's level has got, and the position of the first.
   taken: List<Address>,
   origin: u8,
 }
-  claim @stock.address % 4 == 0
+  // The stock is all that can be touched.
+  claim @stock.address % 4 == 0 and @words.fence < @stock.address
   claim @stock.address + 4 * (@stock.slot_mask + 3) == @words.cells.size < 1 << 32
 
 // Whether no step has been taken, and no loan is under way.
