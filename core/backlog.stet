@@ -1,5 +1,8 @@
 // The work that has been collected from the journals and not yet done. Only the heap's owner
 // touches it. It lets a handler stop after one batch, and the next owner go on from there.
+
+part backlog_proof
+
 import ./journal { Chain, StockSet }
 import ./memory { Address, Memory, Ram, no_block, word_size }
 
