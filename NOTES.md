@@ -1,7 +1,7 @@
 # Notes
 
 ## Open questions
-- **When is a level "idle"?** It's taken to mean that the level isn't inside a call of the allocator. A handler that was interrupted between two of its calls counts as idle.
+- **When is a level "idle"?** It's taken to mean that the level isn't inside a call of the allocator. A handler that was interrupted between two of its calls counts as idle. So does one that has yet to make a call's first store, or whose outermost call has done its work and is looking whether there's anything to settle.
 - **May a loan leave a stock at exactly its minimum?** "Stays above its minimum" is taken literally, so no: the lender keeps at least its minimum plus one. That also satisfies the looser reading.
 - **Does a handler that is the outermost call have to settle everything?** If it did, a storm of higher interrupts could keep it there for ever, and its steps would have no bound. So a handler settles one batch, and leaves any more to the next outermost call. Ordinary code settles everything.
 

@@ -47,7 +47,7 @@ fn main() {
 | `settle()` | Does what handlers have left undone. Call it from an idle loop. |
 | `schedule(Interrupt { step, level })` | Raises an interrupt just before that memory step. |
 | `interrupt(level)` | Raises one now. |
-| `census()` | Lists the blocks that are held, and counts the stocks, deferred frees and free bytes. No call may be under way. |
+| `census()` | Lists the blocks that are held, and counts the stocks, deferred frees, free bytes and the largest free block. No call may be under way. |
 | `allocator.step_bounds(level)` | Gives the most steps that one call by a handler can take. |
 | `longest[level]` | Gives the most that one has taken. |
 
@@ -70,16 +70,30 @@ A *step* is the load or store of one 32-bit word. The allocator has no other cha
 Sets and addresses each fit in a word, so there can be 16 levels, 32 stocks of up to 255 blocks, and just under 4 GiB of memory.
 
 ## What's proved
-- A handler's call that returns has kept within those bounds, whatever its loads returned, and so whatever interrupted it (step_proof.stet).
-- A loan, with the loads and stores that it really makes, however many blocks the lender takes before each of them: a block is lent exactly when the lender stays above its minimum, the lender can take all the others, and no block is given twice or lost (core/stock_proof.stet). That there's one borrower at a time is only tested.
+Each proof is about the real loads and stores of one part, and assumes what it says of the others. **That the parts together keep the rules is only tested.**
+
+| Part | What's proved | What that assumes |
+|-|-|-|
+| The heap (core/heap_proof.stet) | No byte is in two blocks. A block is aligned and large enough, and stays held until it's freed. No step touches another block that's held, or panics. A request is refused only if no free block is a sixteenth plus 16 bytes larger. | One call is in the heap at a time, and frees only a block that's held. Others write only below the heap or in held blocks. |
+| A nested call (nesting_proof.stet) | It touches only the activity and unsettled words, its own journal, the block that it frees, its own stocks, and those of a level that it found idle and has reserved. So it never touches the heap's lists. It shows in the activity word while it works, and puts that word back. | The handlers that cut in put the activity word back too, and leave its journal open at one of its pages. Other loads may return anything. |
+| The outermost call (owner_proof.stet) | It shows in the activity word while it allocates, frees or settles, so a handler that cuts in is nested. It reserves a stock while it adds a block, and puts the word back when it leaves. | Its work on the heap and the journals doesn't stray into the activity word. |
+| A deferred free (owner_proof.stet, core/journal_proof.stet, core/backlog_proof.stet) | It's passed on exactly once at each stage: into its level's journal, from there to the backlog, and from there to the heap. Collecting a journal takes every entry that was there, and loses or repeats none, however many its level adds before each step. | A block isn't freed again or written in while it waits. Nothing else touches a journal in the middle of an entry, and only the heap's owner touches the backlog. |
+| A stock (core/stock_proof.stet) | However many blocks its level takes before each step, a loan or a refill gives no block twice and loses none. A block is lent exactly when the lender stays above its minimum, and the lender can take all the others. | There's one borrower or refill at a time, a refill is only of a stock that's short, and neither cuts into a withdrawal. |
+| Steps (step_proof.stet) | A handler's call that returns has kept within the bounds above, whatever its loads returned, and so whatever interrupted it. | Nothing. |
+
+The heap's proof is written in copies of five of its functions, which are proved to do just what the originals do. So an edit to `new`, `allocate`, `free`, `find` or `resize` in core/heap.stet has to be made in core/heap_proof.stet too. Use `stet prove --thorough`, and commit proofs/found/.
 
 ## What's only tested
-tests/rig.stet watches every step, and checks that:
+No proof says that the outermost call gets round to every journal and to every waiting free, or that a stock is ever refilled. Nor does one say that a call tries every lender, that a stock's blocks are as large as its plan says, or that a whole call never panics.
+
+tests/rig.stet watches every step of the whole allocator, and checks that:
 - blocks never overlap, and the allocator never touches one that's held;
-- a nested call stays out of the heap's lists, other levels' journals and the stocks of a level that's in a call;
-- a loan leaves the lender above its minimum;
-- every deferred free is applied exactly once, and every stock is refilled.
+- a handler never uses the heap, another level's journal or a level's stock in the middle of a call's work on them, which the rig judges without the activity word;
+- a loan leaves the lender above its minimum, and a call isn't refused what its own stock or an idle level had, unless a refill came during the call;
+- after each call by ordinary code, every deferred free has been applied exactly once, and every stock that the heap has room for is full;
+- an outermost handler that isn't interrupted does a whole batch of that work.
 
-It's run on five small systems with two interrupts at every step and level, and with three of rising level. slow/three_interrupts.stet tries three at any levels. Generated systems and long random storms go beyond those. The heap is tested against a plain list of its blocks.
+It's run on six small systems with two interrupts at every step and level, and with three of rising level. slow/three_interrupts.stet tries three at any levels. Generated systems and long random storms go beyond those. Plain tests show that the highest level is refilled first.
 
+## What's checked at run time
 A call panics if its level is above `top_level`, or isn't above every call that's under way. Giving a block to an allocator that it didn't come from isn't reliably caught.

@@ -7,7 +7,7 @@
 
 pub module
 
-part census, settling
+part census, settling, nesting_proof, owner_proof
 
 import ./core/activity { Activity, quiet }
 import ./core/backlog { Backlog, backlog_size }
@@ -69,6 +69,7 @@ pub type Allocator {
   stocks: List<Stock>,
   heap: Heap,
 }
+  claim is_laid_out(@top_level, @stocks, @heap.start())
 
 // Memory begins with these, and then has a journal for each level, the stocks and the heap.
 // `unsettled` is 1 if the journals or the backlog may have work that can be done.
@@ -88,6 +89,8 @@ pub fn Allocator.new(edit memory: any Memory, config: Config) -> Allocator fails
 
   var placed = List<Stock>(), next = journal_of(top_level).address + journal_size
   for plan in config.stocks.sorted_by(each => (each.level, each.block_size)) {
+    invariant is_laid_out(top_level, placed, next)
+
     if plan.level > top_level { fail :unknown_level(plan.level) }
     if plan.minimum > plan.capacity { fail :minimum_above_capacity }
     stock = Stock(plan, next)
@@ -96,7 +99,7 @@ pub fn Allocator.new(edit memory: any Memory, config: Config) -> Allocator fails
   }
 
   main_heap = Heap.new(edit memory, next) else fail :memory_too_small
-  memory.store(activity_word, quiet.word)
+  announce(edit memory, quiet)
   memory.store(unsettled_word, 0)
   pending.clear(edit memory)
   for level in 0..=top_level { journal_of(level).clear(edit memory) }
@@ -169,9 +172,11 @@ fn Allocator.enter(self, edit memory: any Memory, level: Level) -> Call {
   if level > @top_level { panic("the level is above the allocator's top_level") }
   call = Call { level, interrupted: Activity { word: memory.load(activity_word) } }
   if not call.interrupted.is_below(level) { panic("a call may interrupt only a lower level") }
-  memory.store(activity_word, call.activity().word)
+  announce(edit memory, call.activity())
   call
 }
+
+fn announce(edit memory: any Memory, now: Activity) { memory.store(activity_word, now.word) }
 
 fn Allocator.allocate_from_heap(self, edit memory: any Memory, call: Call, size: Size) -> Address? {
   found = @heap.allocate(edit memory, size)
@@ -210,9 +215,9 @@ fn Allocator.borrow(self, edit memory: any Memory, call: Call, size: Size) -> Ad
     lender = stock.plan.level
     if not call.activity().is_idle(lender) or stock.plan.block_size < size { continue }
 
-    memory.store(activity_word, call.activity().reserving(lender).word)
+    announce(edit memory, call.activity().reserving(lender))
     lent = stock.lend(edit memory)
-    memory.store(activity_word, call.activity().word)
+    announce(edit memory, call.activity())
     block = lent else continue
     request_refill(edit memory, call.level, index)
     return block

@@ -6,16 +6,16 @@ fn Allocator.leave(self, edit memory: any Memory, call: Call) {
     memory.steps() - old memory.steps() <= if call.is_outermost() { 4 + @batch_steps() } else { 1 }
   }
 
-  memory.store(activity_word, call.interrupted.word)
+  announce(edit memory, call.interrupted)
   if not call.is_outermost() { return }
 
   // The heap is given up before each look at the journals. In the other order, a handler that came
   // between the two would leave an entry that nobody was going to read. This way, it finds the heap
   // free, and does its own work.
   while is_unsettled(edit memory) {
-    memory.store(activity_word, call.activity().word)
+    announce(edit memory, call.activity())
     @settle_batch(edit memory, call)
-    memory.store(activity_word, quiet.word)
+    announce(edit memory, quiet)
 
     // Higher levels could keep a handler here for ever.
     if call.level > 0 { return }
@@ -93,9 +93,9 @@ fn Allocator.add_blocks(
 
   for added in 0..wanted {
     block = @heap.allocate(edit memory, stock.plan.block_size) else return added
-    memory.store(activity_word, call.activity().reserving(stock.plan.level).word)
+    announce(edit memory, call.activity().reserving(stock.plan.level))
     stock.deposit(edit memory, block)
-    memory.store(activity_word, call.activity().word)
+    announce(edit memory, call.activity())
   }
 
   wanted

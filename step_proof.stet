@@ -5,7 +5,7 @@ import ./nestalloc { Address, Allocator, Block, Level, Memory }
 // it holds whatever interrupts do to memory between the steps.
 pub type Unruly { answers: List<u32>, taken: Size = 0 }
 
-Unruly is Memory {
+pub Unruly is Memory {
   fn size(self) -> u32 { u32.max_value() }
 
   fn load(edit self, _address: Address) -> u32 {

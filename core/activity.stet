@@ -30,3 +30,13 @@ pub fn Activity.is_idle(self, level: Level) -> Bool {
 
 fn call_bit(level: Level) -> u32 { 1 << level }
 fn reserved_bit(level: Level) -> u32 { 1 << (16 + level) }
+
+// A level stops being idle when it enters or is reserved, and nothing else changes that.
+pub proof fn tells_who_is_idle(found: Activity, level: Level, other: Level) {
+  claim quiet.is_idle(other)
+  claim found.entered_by(level).is_idle(other) == (found.is_idle(other) and other != level)
+  claim found.reserving(level).is_idle(other) == (found.is_idle(other) and other != level)
+
+  // So a handler that cuts into a call knows that it's nested.
+  claim found.entered_by(level) != quiet and found.reserving(level) != quiet
+}

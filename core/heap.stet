@@ -44,6 +44,8 @@ pub fn Heap.new(edit memory: any Memory, start: Address) -> Heap? {
   heap
 }
 
+pub spec fn Heap.start(self) -> Address { @summary }
+
 // The size of the largest block that an empty heap can give.
 pub fn Heap.capacity(self) -> u32 { @end - @first - word_size }
 

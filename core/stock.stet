@@ -28,6 +28,11 @@ pub fn Stock.new(plan: StockPlan, address: Address) -> Stock {
   Stock { plan, address, slot_mask: u8((1 << max(Int(plan.capacity) - 1, 0).bit_width()) - 1) }
 }
 
+// Whether a word is one of its ends or its slots.
+pub spec fn Stock.covers(self, address: Int) -> Bool { @start() <= address < @stop() }
+pub spec fn Stock.start(self) -> Int { @address }
+pub spec fn Stock.stop(self) -> Int { @address + 4 * (@slot_mask + 3) }
+
 pub fn Stock.end(self) -> Address { @slot(@slot_mask) + word_size }
 
 pub fn Stock.clear(self, edit memory: any Memory) {

@@ -1,0 +1,104 @@
+// Proofs about what a call does with the heap and with deferred frees, whatever its loads return.
+part of nestalloc
+
+import ./step_proof { Request, Unruly }
+
+// Whether the latest store to the activity word would tell a handler that it's nested.
+spec fn is_shown(level: Level) -> Bool {
+  last announce<Unruly>(_, now) returned _ and has_bit32(now.word, level)
+}
+
+internal fn Allocator.any_call(self, edit memory: Unruly, level: Level, take request: Request) {
+  // A call shows itself before it allocates from the heap. `any_search` goes on from there.
+  claim before Allocator.allocate_from_heap<Unruly>(_, _, call) {
+    is_shown(level) and call.level == level
+  }
+
+  // The owner reserves a stock while it adds to it, so that nobody borrows from it meanwhile.
+  claim before Stock.deposit<Unruly>(stock) {
+    last announce<Unruly>(_, now) returned _
+      and now == quiet.entered_by(level).reserving(stock.plan.level)
+  }
+
+  // The call puts back the activity word that it found.
+  claim after Allocator.enter<Unruly> returned call {
+    last announce<Unruly>(_, now) returned _ and now == call.interrupted
+  }
+
+  match take request {
+    :allocate(size) => _ = @allocate(edit memory, level, size)
+    :free(block) => @free(edit memory, level, block)
+    :settle => @settle(edit memory, level)
+  }
+}
+
+internal fn Allocator.any_search(self, edit memory: Unruly, call: Call, size: Size) {
+  claim before announce<Unruly>(_, now) { has_bit32(now.word, call.level) }
+
+  _ = @allocate_from_heap(edit memory, call, size)
+}
+
+// A call that's leaving uses the heap only in a batch, and shows itself again before each.
+internal fn Allocator.any_exit(self, edit memory: Unruly, call: Call) {
+  claim before Allocator.settle_batch<Unruly>(_, _, owner) {
+    is_shown(call.level) and owner == call
+  }
+
+  claim never uses Heap.allocate except [Allocator.settle_batch]
+  claim never uses Heap.free except [Allocator.settle_batch]
+
+  @leave(edit memory, call)
+}
+
+internal fn Allocator.any_batch(self, edit memory: Unruly, call: Call) {
+  // The activity word shows the call all through a batch.
+  claim before announce<Unruly>(_, now) { has_bit32(now.word, call.level) }
+
+  // What's collected from a journal goes into the backlog, once.
+  claim after Journal.collect<Unruly> returned some(entries) {
+    Backlog.add_frees<Unruly>(frees: entries.frees) called
+  }
+
+  claim before Backlog.add_frees<Unruly>(_, _, frees) {
+    last Journal.collect<Unruly> returned some(entries) and entries.frees == frees
+  }
+
+  claim Backlog.add_frees<Unruly>.calls.size
+    == Journal.collect<Unruly>.calls.count(each => each.result is some(some(_)))
+
+  // What comes out of the backlog is freed in the heap, once, and nothing else is.
+  claim after Backlog.next_free<Unruly> returned some(next) {
+    Heap.free<Unruly>(block: next) called
+  }
+
+  claim before Heap.free<Unruly>(_, _, block) {
+    last Backlog.next_free<Unruly> returned some(next) and next == block
+  }
+
+  claim Heap.free<Unruly>.calls.size
+    == Backlog.next_free<Unruly>.calls.count(each => each.result is some(some(_)))
+
+  @settle_batch(edit memory, call)
+}
+
+internal fn Allocator.any_free(self, edit memory: Unruly, level: Level, take block: Block) {
+  // A nested call writes its block in its own journal, once, and doesn't free it too.
+  claim after Allocator.enter<Unruly> returned call {
+    if call.is_outermost() {
+      Journal.add_free<Unruly>.calls.size == 0
+    } else {
+      Journal.add_free<Unruly>.calls.size == 1 and Heap.free<Unruly>.calls.size == 0
+    }
+  }
+
+  claim before Journal.add_free<Unruly>(journal, _, address) {
+    journal == journal_of(level) and address == block.address
+  }
+
+  // The outermost call shows itself before it frees its block. Any later free is in a batch.
+  claim before Heap.free<Unruly>(_, _, address) {
+    Backlog.next_free<Unruly> called or (is_shown(level) and address == block.address)
+  }
+
+  @free(edit memory, level, block)
+}
