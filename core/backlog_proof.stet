@@ -40,14 +40,7 @@ pub fn Backlog.proved_add(
   claim @holds(memory, waiting + added)
   claim never panics
 
-  spec before = memory
-  spec all = waiting + added
-  prove every i, block in added { all[waiting.size + i] == block }
-  prove every i, block in waiting { all[i] == block }
   @add_frees(edit memory, frees)
-  prove every i, block in all {
-    i == waiting.size - 1 or memory.at(block) == before.at(block)
-  }
 }
 
 pub fn Backlog.proved_next(self, edit memory: Fenced, waiting: [Address]) -> Address? {

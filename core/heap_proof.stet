@@ -302,34 +302,18 @@ pub proof fn Heap.ignores_foreign_words(
   claim @is_whole(Fenced { ..memory, fence: address }, layout)
 
   written = memory.with_word(address, value)
-  moved = Fenced { ..memory, fence: address }
-  @look_at(memory, layout, block)
   if layout.spans.has(block) { @stands_alone(layout, block) }
-  prove every other, _ in layout.spans { layout.is_clear_of(other, address) } by {
-    @look_at(memory, layout, other)
-  }
+  prove every other, _ in layout.spans { layout.is_clear_of(other, address) }
 
   prove @can_fence(layout, address) by { unfold @can_fence(layout, address) }
-  prove not layout.lists.has_link_at(address) by {
-    @look_at(memory, layout, address)
-    @look_at(memory, layout, address - 4)
-  }
+  prove not layout.lists.has_link_at(address)
 
   @lists_are_kept(memory, written, layout.lists)
-  @lists_are_kept(memory, moved, layout.lists)
   prove every end, span in layout.gaps { address != end - 8 and memory.at(end - 8) == span } by {
     @look_at(memory, layout, end)
   }
 
-  prove @has_tags(written, layout) by {
-    unfold @has_tags(memory, layout)
-    unfold @has_tags(written, layout)
-  }
-
-  prove @has_tags(moved, layout) by {
-    unfold @has_tags(memory, layout)
-    unfold @has_tags(moved, layout)
-  }
+  prove @has_tags(written, layout)
 }
 
 fn Heap.staged_find(
@@ -356,17 +340,12 @@ fn Heap.staged_find(
   proof bins_rise(needed, @end)
   bin = bin_of(needed)
   prove bin == bin_for(needed)
-  prove every each in 0..@bin_count() {
-    leads_on(before, layout.lists, @bins + 4 * each, each)
-  } by {
-    unfold @has_links(before, layout.lists)
-  }
+  prove every each in 0..@bin_count() { leads_on(before, layout.lists, @bins + 4 * each, each) }
 
   prove every block, _ in layout.lists.bins {
     @head(before, layout.lists.bin(block)) != 0 and layout.lists.bin(block) < @bin_count()
   } by {
     @is_reached(before, layout.lists, block)
-    @neighbors_are_linked(before, layout.lists, block)
   }
 
   closest = memory.load(@head_of(bin))
@@ -376,10 +355,7 @@ fn Heap.staged_find(
     span = span_in(memory.load(header_of(closest)))
     prove span == layout.span(closest)
     if span >= needed { return (closest, span) }
-    proof if needed < 256 {
-      small_bins_are_exact(span)
-      small_bins_are_exact(needed)
-    }
+    proof if needed < 256 { small_bins_are_exact(span) }
   }
 
   filled = try @proved_search(edit memory, bin + 1)
@@ -387,7 +363,6 @@ fn Heap.staged_find(
   prove larger == @head(before, filled) and layout.lists.bin(larger) == filled
   proof @look_at(before, layout, larger)
   proof if layout.span(larger) < needed { bins_rise(layout.span(larger), needed) }
-  prove span_in(before.at(larger - 4)) == layout.span(larger)
   (larger, span_in(memory.load(header_of(larger))))
 }
 
@@ -414,7 +389,6 @@ fn Heap.staged_resize(
     @proved_link(edit memory, proof_only(lists.without(block)), block, bin_of(span))
   }
 
-  prove @has_lists(memory, lists.moved(block, span)) by { unfold lists.moved(block, span) }
   prove @only_lists_differ(before, memory, lists)
   @proved_tag(edit memory, proof_only(lists.moved(block, span)), block, span)
 }
@@ -427,9 +401,7 @@ fn Heap.proved_tag(self, edit memory: Fenced, lists: ProofOnly<Lists>, block: Ad
   spec before = memory
   tag_as_free(edit memory, block, span)
   prove identical(memory, with_tags(before, block, span))
-  prove every other, _ in lists.bins { other % 8 == 0 } by {
-    @neighbors_are_linked(before, lists, other)
-  }
+  prove every other, _ in lists.bins { other % 8 == 0 }
 
   proof @lists_are_kept(before, memory, lists)
 }

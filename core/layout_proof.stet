@@ -96,10 +96,6 @@ proof fn Heap.look_at(self, memory: Fenced, layout: Layout, block: Int) {
       and memory.at(block - 8) == gap
       and @is_placed(layout, block - gap)
   }
-
-  unfold @is_tiled(layout)
-  unfold @has_tags(memory, layout)
-  unfold @can_fence(layout, memory.fence)
 }
 
 // No other block begins inside this one, or reaches into it.
@@ -112,9 +108,6 @@ proof fn Heap.stands_alone(self, layout: Layout, block: Int) {
   }
 
   claim every other, _ in layout.lists.bins { layout.spans.has(other) }
-
-  unfold @is_tiled(layout)
-  unfold layout.is_apart()
 }
 
 // The lists once a block is in the bin for `span`, whether or not it was in one before.
@@ -170,7 +163,6 @@ proof fn margin_is_enough(size: Int, span: Int) {
   }
 
   if span >= size + size / 16 + 16 {
-    bins_rise(needed, span)
     if needed >= 256 { next_bin_is_near(u32(needed), u32(span)) }
   }
 }
@@ -233,11 +225,7 @@ proof fn Heap.cut_is_tiled(
 
   @look_at(memory, layout, block)
   @stands_alone(layout, block)
-  prove after.is_apart() by {
-    unfold @is_tiled(layout)
-    unfold layout.is_apart()
-    unfold after.is_apart()
-  }
+  prove after.is_apart() by { unfold @is_tiled(layout) }
 
   prove every other, _ in after.spans {
     @is_placed(after, other) and after.is_clear_of(other, memory.fence)
@@ -254,9 +242,6 @@ proof fn Heap.cut_is_tiled(
   prove every other, _ in after.lists.bins { after.spans.has(other) } by {
     prove after.lists.has(other)
   }
-
-  prove after.spans.has(@first) by { unfold @is_tiled(layout) }
-  @look_at(memory, layout, @end)
 }
 
 proof fn Heap.merge_is_tiled(
@@ -283,7 +268,6 @@ proof fn Heap.merge_is_tiled(
   @look_at(memory, layout, stop)
   @stands_alone(layout, block)
   @stands_alone(layout, start)
-  if layout.lists.has(following) { @stands_alone(layout, following) }
   prove every other, span in layout.spans {
     other == start
       or other == block
@@ -292,17 +276,12 @@ proof fn Heap.merge_is_tiled(
       or stop <= other
   }
 
-  prove after.is_apart() by {
-    unfold @is_tiled(layout)
-    unfold layout.is_apart()
-    unfold after.is_apart()
-  }
+  prove after.is_apart()
 
   prove every other, _ in after.spans {
     @is_placed(after, other) and after.is_clear_of(other, memory.fence)
   } by {
     @look_at(memory, layout, other)
-    cases other == start
   }
 
   prove every end, span in after.gaps {
@@ -311,22 +290,13 @@ proof fn Heap.merge_is_tiled(
     @look_at(memory, layout, end)
   }
 
-  prove every other, _ in after.lists.bins { after.spans.has(other) } by {
-    prove after.lists.has(other)
-  }
-
-  prove after.spans.has(@first) by { unfold @is_tiled(layout) }
-  @look_at(memory, layout, @end)
+  prove every other, _ in after.lists.bins { after.spans.has(other) }
 }
 
 // A store to a header leaves the lists as they were.
 proof fn Heap.header_is_no_link(self, memory: Fenced, lists: Lists, block: Int, value: u32) {
   require @has_lists(memory, lists), block % 8 == 0, block >= @first, not lists.has(block - 8)
   claim @has_lists(memory.with_word(block - 4, value), lists)
-
-  prove every other, _ in lists.bins { other % 8 == 0 } by {
-    @neighbors_are_linked(memory, lists, other)
-  }
 
   @lists_are_kept(memory, memory.with_word(block - 4, value), lists)
 }
@@ -336,10 +306,7 @@ proof fn Heap.tags_are_no_links(self, memory: Fenced, layout: Layout, block: Int
   require @is_whole(memory, layout), layout.spans.has(block) or block == @end
   claim not layout.lists.has_link_at(block - 4) and not layout.lists.has_link_at(block - 8)
 
-  @look_at(memory, layout, block)
-  @look_at(memory, layout, block - 4)
   @look_at(memory, layout, block - 8)
-  @look_at(memory, layout, block - 12)
   if block != @end { @stands_alone(layout, block) }
 }
 
@@ -389,7 +356,6 @@ proof fn Heap.cut_has_tags(
   start = stop - needed
   @look_at(before, layout, block)
   @look_at(before, layout, stop)
-  @look_at(before, layout, start)
   @look_at(before, layout, @end)
   @tags_are_no_links(before, layout, @end)
   @stands_alone(layout, block)
@@ -400,16 +366,12 @@ proof fn Heap.cut_has_tags(
   prove every other, _ in after.spans { memory.at(other - 4) == after.header(other) } by {
     @look_at(before, layout, other)
     if layout.spans.has(other) { @tags_are_no_links(before, layout, other) }
-    cases start - block < 16
   }
 
   prove every end, span in after.gaps { memory.at(end - 8) == span } by {
     @look_at(before, layout, end)
     if layout.gaps.has(end) { @tags_are_no_links(before, layout, end) }
-    cases start - block < 16
   }
-
-  unfold @has_tags(memory, after)
 }
 
 // The tags that `free` writes, apart from what it does to the lists.
@@ -492,26 +454,16 @@ proof fn Heap.merge_has_tags(
   prove every other, _ in after.spans { memory.at(other - 4) == after.header(other) } by {
     @look_at(before, layout, other)
     @tags_are_no_links(before, layout, other)
-    cases other == start, other == stop
   }
 
   prove every end, span in after.gaps { memory.at(end - 8) == span } by {
     @look_at(before, layout, end)
     @tags_are_no_links(before, layout, end)
-    cases end == stop
   }
-
-  unfold @has_tags(memory, after)
 }
 
 proof fn Heap.zeros_are_empty(self, memory: Fenced, lists: Lists) {
   require @fits(memory), every block: Int { not lists.has(block) }
   require every address in @summary..@first { address % 4 != 0 or memory.at(address) == 0 }
   claim @has_lists(memory, lists)
-
-  lowest_bit(0)
-  prove @is_summed_up(memory) by { unfold @is_summed_up(memory) }
-  prove every bin in 0..32 * @rows() { not @is_marked(memory, bin) }
-  prove @has_bitmap(memory) by { unfold @has_bitmap(memory) }
-  prove @has_links(memory, lists) by { unfold @has_links(memory, lists) }
 }

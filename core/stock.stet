@@ -4,6 +4,7 @@
 // is a word of its own, and one store to it makes a change whole. So the level can take a block in
 // the middle of a refill or a loan. Whoever works at the back has to reserve the level's stocks
 // first.
+
 part stock_proof
 
 import ./activity { Level }

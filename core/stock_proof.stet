@@ -60,8 +60,6 @@ pub fn Contended.lend(edit self) -> Address? {
   spec verdict = drawn(bidding, bursts[3])
   spec closed = Ends { ..drawn(verdict, bursts[4]), back: verdict.back_after_bid() }
   spec ended = drawn(closed, bursts[5])
-  prove bidding.is_granted()
-    == (stocked.size - bursts[0] - bursts[1] - bursts[2] - 1 > @stock.plan.minimum)
   prove seen.can_spare() or not bidding.is_granted()
   prove bidding.size() == drawn(looked, bursts[2]).size() - Int(bidding.is_granted())
   prove closed.size() == drawn(verdict, bursts[4]).size()
@@ -73,8 +71,6 @@ pub fn Contended.lend(edit self) -> Address? {
   prove @is_in_order() and @slots() == (old self).slots()
   prove @taken.size + @ends().size() + Int(lent is not none) == stocked.size
   prove if lent is some(block) { block == stocked[stocked.size - 1] }
-  prove @taken == stocked[..@taken.size]
-  prove @blocks() == stocked[@taken.size..@taken.size + @ends().size()]
   lent
 }
 
@@ -90,10 +86,7 @@ pub fn Contended.shortfall(edit self) -> u8 {
 
   stock = @stock
   missing = stock.shortfall(edit self)
-  prove @is_in_order() and @slots() == (old self).slots()
-  prove @taken.size + @ends().size() == (old self).ends().size()
   prove @taken == (old self).blocks()[..@taken.size]
-  prove @blocks() == (old self).blocks()[@taken.size..]
   missing
 }
 
@@ -129,7 +122,6 @@ pub fn Contended.deposit(edit self, block: Address) {
   prove every i in 0..stocked.size { @block_at(@origin + i) == stocked[i] }
   prove @block_at(@origin + stocked.size) == block
   prove @taken == stocked[..@taken.size]
-  prove @blocks() == (stocked + [block])[@taken.size..]
 }
 
 spec fn Stock.shares_slot(self, a: u8, b: u8) -> Bool { (a & @slot_mask) == (b & @slot_mask) }
@@ -241,7 +233,6 @@ fn Contended.interrupt(edit self) {
   wanted = @bursts[@step]
   @step += 1
   for done in 0..wanted {
-    invariant @stock == old @stock and @bursts == old @bursts and @origin == old @origin
     invariant @step == old @step + 1 and @taken.size == old @taken.size + done
     invariant done <= (old self).ends().size() and @ends() == drawn((old self).ends(), u8(done))
     invariant @slots() == (old self).slots()
