@@ -181,6 +181,46 @@ test "a stock that the heap has no room for doesn't hold up a lower level's" {
   expect stock_sizes(allocator, ram) == [1, 0]
 }
 
+const frame_stock = StockPlan { level: 2, block_size: 1514, capacity: 1 }
+
+// Leaves the heap with just two holes, of 1,514 and 1,500 bytes. They share a bin, so the heap
+// finds the larger only once the smaller has gone.
+fn hide_a_hole(allocator: Allocator, edit ram: Ram) {
+  larger = allocator.allocate(edit ram, 0, 1514) else panic("the heap has room")
+  _ = allocator.allocate(edit ram, 0, 8)
+  smaller = allocator.allocate(edit ram, 0, 1500) else panic("the heap has room")
+  while allocator.census(ram).free_bytes > 0 { _ = allocator.allocate(edit ram, 0, 8) }
+  allocator.free(edit ram, 0, take larger)
+  allocator.free(edit ram, 0, take smaller)
+}
+
+test "a stock is refilled when an allocation uncovers the room for it" {
+  var ram = Ram(8192)
+  allocator = Allocator(edit ram, Config { top_level: 2, stocks: [frame_stock] })
+  hide_a_hole(allocator, edit ram)
+  nested(allocator, edit ram, (edit inner) => { _ = allocator.allocate(edit inner, 2, 1514) })
+  allocator.settle(edit ram, 0)
+  expect stock_sizes(allocator, ram) == [0]
+
+  expect allocator.allocate(edit ram, each(0..=2), 1500) is not none
+  expect stock_sizes(allocator, ram) == [1]
+}
+
+test "a stock is refilled when a lower level's refill uncovers the room for it" {
+  var ram = Ram(8192)
+  lower = StockPlan { level: 1, block_size: 1500, capacity: 1 }
+  allocator = Allocator(edit ram, Config { top_level: 2, stocks: [lower, frame_stock] })
+  hide_a_hole(allocator, edit ram)
+  nested(allocator, edit ram, (edit inner) => {
+    for level in 1..=2 { _ = allocator.allocate(edit inner, level, 1500) }
+  })
+
+  // A handler may leave the second refill to the next call.
+  allocator.settle(edit ram, each(0..=2))
+  allocator.settle(edit ram, 0)
+  expect stock_sizes(allocator, ram) == [1, 1]
+}
+
 test "stocks that can't be kept are refused" {
   var ram = Ram(4096)
   plan = StockPlan { level: 2, block_size: 2000, capacity: 2 }
