@@ -76,6 +76,35 @@ test "the rules hold through a long storm" (seed: u32) {
   expect rig.run(scenario, storm(edit rng, 3, 300, 2 << rng.below(7))) > 300
 }
 
+// Frames differ a little in size, so the heap has holes that only just fit a block, or only just
+// don't. There's little to spare, so refills are often refused. The highest level is refilled
+// first, so it has the largest blocks, which leaves the smaller holes for the others.
+test "the rules hold when frames of similar sizes keep the heap nearly full" (seed: u32) {
+  set_time_limit(120s)
+  var rng = random.new(seed)
+  sizes = List.filled_by(3, _ => frame_size(edit rng)).sorted()
+  plans = List.filled_by(3, index => StockPlan {
+    level: index + 1,
+    block_size: sizes[index],
+    capacity: u8(rng.between(1, 2)),
+  })
+
+  scenario = Scenario {
+    memory_size: 64 * 1024,
+    config: Config { top_level: 3, stocks: plans, batch: u16(rng.between(1, 8)) },
+    setup: List.filled_by(40, _ => :allocate(frame_size(edit rng))),
+    scripts: [200, 4, 4, 4].map(length => List.filled_by(length, _ => frame_action(edit rng))),
+  }
+
+  expect rig.run(scenario, storm(edit rng, 3, 100, 8 << rng.below(6))) > 200
+}
+
+fn frame_size(edit rng: random.Rng) -> u16 { u16(rng.between(1468, 1524)) }
+
+fn frame_action(edit rng: random.Rng) -> Action {
+  if rng.chance(0.5) { :allocate(frame_size(edit rng)) } else { :free(u8(rng.below(256))) }
+}
+
 test "the rules hold with the most levels and stocks that there can be" {
   var rng = random.new(1)
   plans = List.filled_by(32, index => StockPlan {

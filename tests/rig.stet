@@ -64,6 +64,7 @@ pub fn run(scenario: Scenario, schedule: [Interrupt]) -> Size {
     census = census_checked(cpu)
     verify(census.deferred == 0, "ordinary code left a free unsettled")
     verify(not could_refill(census), "ordinary code left a stock that the heap has room for")
+    verify(not would_refill(cpu, census), "ordinary code left a stock that the heap would fill")
   }
 
   steps = cpu.steps - start
@@ -155,6 +156,16 @@ fn could_refill(census: Census) -> Bool {
   census.stocks.any(
     count => count.blocks < count.plan.capacity and has_room(census, count.plan.block_size)
   )
+}
+
+// Asks the heap itself, in a copy of the memory, so that there's no margin to hide in.
+fn would_refill(cpu: Processor<Rig>, census: Census) -> Bool {
+  census.stocks.any(count => {
+    if count.blocks == count.plan.capacity { return false }
+    var trial = copy cpu.ram
+    _ = cpu.allocator.allocate(edit trial, 0, count.plan.block_size)
+    cpu.allocator.census(trial).free_bytes < census.free_bytes
+  })
 }
 
 // A block has a header of 4 bytes. A large one may need the margin that NOTES.md gives.
