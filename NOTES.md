@@ -18,7 +18,7 @@
 - When the heap can't serve it, ordinary code settles the journals and tries again. A handler doesn't, so it can be refused memory whose free is still deferred.
 - A call takes from the smallest of its own stocks that's large enough. It borrows from the lowest level first. A nested request that's larger than every stock's blocks is refused.
 - A level doesn't lend during the few steps in which another call is refilling or borrowing from one of its stocks.
-- Stocks are refilled to capacity, highest level first. A refill that the heap has no room for is tried again after each free.
+- Stocks are refilled to capacity, highest level first. A refill that the heap has no room for is tried again whenever the heap changes.
 - A stock's minimum only limits loans. Its own level can empty it.
 - The heap may refuse a request that its largest free block would only just hold, but not if that block is a sixteenth plus 16 bytes larger.
 - A request for 0 bytes gets a block of its own. A new block's bytes aren't cleared.

@@ -131,9 +131,7 @@ pub fn Allocator.free(self, edit memory: any Memory, level: Level, take block: B
   call = @enter(edit memory, level)
   if call.is_outermost() {
     @heap.free(edit memory, block.address)
-
-    // This may be the room that a stock was waiting for.
-    if pending.refills(edit memory) != 0 { memory.store(unsettled_word, 1) }
+    retry_refills(edit memory)
   } else {
     journal_of(level).add_free(edit memory, block.address)
     memory.store(unsettled_word, 1)
@@ -179,12 +177,21 @@ fn Allocator.enter(self, edit memory: any Memory, level: Level) -> Call {
 fn announce(edit memory: any Memory, now: Activity) { memory.store(activity_word, now.word) }
 
 fn Allocator.allocate_from_heap(self, edit memory: any Memory, call: Call, size: Size) -> Address? {
-  found = @heap.allocate(edit memory, size)
-  if found is not none or call.level > 0 { return found }
+  var found = @heap.allocate(edit memory, size)
+  if found is none and call.level == 0 {
+    // Ordinary code has the time to apply every deferred free before it gives up.
+    while is_unsettled(edit memory) { @settle_batch(edit memory, call) }
+    found = @heap.allocate(edit memory, size)
+  }
 
-  // Ordinary code has the time to apply every deferred free before it gives up.
-  while is_unsettled(edit memory) { @settle_batch(edit memory, call) }
-  @heap.allocate(edit memory, size)
+  if found is not none { retry_refills(edit memory) }
+  found
+}
+
+// Any change to the heap may give a stock the room that it's waiting for. Even an allocation can,
+// by taking the first block of a bin and uncovering a larger one.
+fn retry_refills(edit memory: any Memory) {
+  if pending.refills(edit memory) != 0 { memory.store(unsettled_word, 1) }
 }
 
 fn Allocator.take_from_stock(self, edit memory: any Memory, level: Level, size: Size) -> Address? {

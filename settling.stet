@@ -37,11 +37,12 @@ fn Allocator.settle_batch(self, edit memory: any Memory, call: Call) {
   }
 
   @apply_frees(edit memory)
-  used_whole_batch = @refill_stocks(edit memory, call, edit requested)
+  added_any = @refill_stocks(edit memory, call, edit requested)
   pending.set_refills(edit memory, requested)
 
-  // A refill that's waiting for room isn't work that can be done. The next free tries it again.
-  if (used_whole_batch and requested != 0) or pending.has_frees(edit memory) {
+  // A refill that's left may have run out of batch, or have had its room uncovered by a later one.
+  // If nothing was added, it has to wait until the heap next changes.
+  if (added_any and requested != 0) or pending.has_frees(edit memory) {
     memory.store(unsettled_word, 1)
   }
 }
@@ -56,7 +57,7 @@ fn Allocator.apply_frees(self, edit memory: any Memory) {
 }
 
 // Refills the highest level first, and removes each stock that it fills from `requested`. Returns
-// whether it used up its batch.
+// whether it added any block.
 fn Allocator.refill_stocks(
   self,
   edit memory: any Memory,
@@ -77,7 +78,7 @@ fn Allocator.refill_stocks(
     allowance -= added
   }
 
-  allowance == 0
+  allowance < @batch
 }
 
 // Returns how many blocks the heap had room for.
