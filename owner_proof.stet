@@ -1,4 +1,4 @@
-// Proofs about what a call does with the heap and with deferred frees, whatever its loads return.
+// Proofs about how a call uses the heap, the stocks and deferred frees, whatever its loads return.
 part of nestalloc
 
 import ./step_proof { Request, Unruly }
@@ -30,6 +30,37 @@ internal fn Allocator.any_call(self, edit memory: Unruly, level: Level, take req
     :free(block) => @free(edit memory, level, block)
     :settle => @settle(edit memory, level)
   }
+}
+
+// The other claims are each about one way into the heap, a stock, the journals or the backlog. So
+// there mustn't be a way around them.
+internal fn Allocator.any_route(self, edit memory: Unruly, level: Level, take request: Request) {
+  claim never uses Heap.allocate except [Allocator.allocate_from_heap, Allocator.settle_batch]
+  claim never uses Heap.free except [Allocator.free, Allocator.settle_batch]
+  claim never uses Allocator.settle_batch except [Allocator.allocate_from_heap, Allocator.leave]
+  claim never uses Stock.lend except [Allocator.borrow]
+  claim never uses Journal.add_free except [Allocator.free]
+  claim never uses Journal.collect except [Allocator.settle_batch]
+  claim never uses Backlog.add_frees except [Allocator.settle_batch]
+  claim never uses Backlog.next_free except [Allocator.settle_batch]
+  claim never uses Journal.clear
+  claim never uses Backlog.clear
+  claim never uses Stock.clear
+
+  @any_call(edit memory, level, request)
+}
+
+// A call uses a stock only as the proofs about stocks assume, and only if its plan is large enough.
+internal fn Allocator.any_draw(self, edit memory: Unruly, level: Level, size: Size) {
+  claim before Stock.withdraw<Unruly>(stock) {
+    is_shown(level) and stock.plan.level == level and stock.plan.block_size >= size
+  }
+
+  claim before Stock.lend<Unruly>(stock) {
+    stock.plan.level != level and stock.plan.block_size >= size
+  }
+
+  _ = @allocate(edit memory, level, size)
 }
 
 internal fn Allocator.any_search(self, edit memory: Unruly, call: Call, size: Size) {
