@@ -4,6 +4,10 @@
 - **When is a level "idle"?** It's taken to mean that the level isn't inside a call of the allocator. A handler that was interrupted between two of its calls counts as idle. So does one that has yet to make a call's first store, or whose outermost call has done its work and is looking whether there's anything to settle.
 - **May a loan leave a stock at exactly its minimum?** "Stays above its minimum" is taken literally, so no: the lender keeps at least its minimum plus one. That also satisfies the looser reading.
 - **Does a handler that is the outermost call have to settle everything?** If it did, a storm of higher interrupts could keep it there for ever, and its steps would have no bound. So a handler settles one batch, and leaves any more to the next outermost call. Ordinary code settles everything.
+- **May interrupts keep ordinary code in one call for as long as they keep coming?** They can, since it settles until nothing is left, and the spec bounds only handlers. A handler that allocates and frees a packet every 80 steps kept one call going for 529,027 steps, and at every 100 steps the longest was 546. The alternative is to settle only what was there when the call began to leave. Ordinary code could then return with frees still waiting.
+- **Should a block that's given to the wrong allocator be caught?** It isn't reliably. With two allocators of the same layout, it can silently free the other's block at that address, which then gets two holders. Catching it needs an id from the user for each allocator, kept in every `Block`.
+- **Should an outermost handler settle before it's refused?** It doesn't, so it can drop a packet while the memory for it is only waiting to be freed. With 49 small frees deferred and a batch of 8, three requests in a row were refused. Settling one batch first would save only one of them, and settling everything would leave its steps with no bound.
+- **Should the heap search further for a close fit?** It looks only at the first hole of about the right size, which keeps its steps bounded. So a stock of 1,514-byte blocks can stay empty while a hole of just that size lies behind one of 1,500. Giving all packets one size avoids that.
 
 ## Rules that must always hold
 1. No byte belongs to two blocks at once, and the allocator never writes in a block that somebody holds, wherever the interrupts land.

@@ -67,6 +67,8 @@ A *step* is the load or store of one 32-bit word. The allocator has no other cha
 | Nested | 9, plus 2 for each of its level's stocks and 7 for each other stock |
 | Outermost | That, plus 32 + 13 × levels + 6 × stocks + 63 × `batch` |
 
+A call by ordinary code has no such bound. It returns only when nothing is left to settle, so a fast enough stream of interrupts keeps it there.
+
 Sets and addresses each fit in a word, so there can be 16 levels, 32 stocks of up to 255 blocks, and just under 4 GiB of memory.
 
 ## What's proved
@@ -79,21 +81,22 @@ Each proof is about the real loads and stores of one part, and assumes what it s
 | The outermost call (owner_proof.stet) | It shows in the activity word while it allocates, frees or settles, so a handler that cuts in is nested. It reserves a stock while it adds a block, and puts the word back when it leaves. | Its work on the heap and the journals doesn't stray into the activity word. |
 | A deferred free (owner_proof.stet, core/journal_proof.stet, core/backlog_proof.stet) | It's passed on exactly once at each stage: into its level's journal, from there to the backlog, and from there to the heap. Collecting a journal takes every entry that was there, and loses or repeats none, however many its level adds before each step. | A block isn't freed again or written in while it waits. Nothing else touches a journal in the middle of an entry, and only the heap's owner touches the backlog. |
 | A stock (core/stock_proof.stet) | However many blocks its level takes before each step, a loan or a refill gives no block twice and loses none. A block is lent exactly when the lender stays above its minimum, and the lender can take all the others. | There's one borrower or refill at a time, a refill is only of a stock that's short, and neither cuts into a withdrawal. |
-| Steps (step_proof.stet) | A handler's call that returns has kept within the bounds above, whatever its loads returned, and so whatever interrupted it. | Nothing. |
+| Every call (owner_proof.stet) | It takes directly only from its own level's stocks, and from another's only by a loan. Either way, the stock's `block_size` is enough for the request. It has no way to allocate, free or collect a journal but those in the rows above. | Nothing. |
+| Steps (step_proof.stet) | A handler's call that returns has kept within `step_bounds`, whatever its loads returned, and so whatever interrupted it. | Nothing. |
 
 The heap's proof is written in copies of five of its functions, which are proved to do just what the originals do. So an edit to `new`, `allocate`, `free`, `find` or `resize` in core/heap.stet has to be made in core/heap_proof.stet too. Use `stet prove --thorough`, and commit proofs/found/.
 
 ## What's only tested
-No proof says that the outermost call gets round to every journal and to every waiting free, or that a stock is ever refilled. Nor does one say that a call tries every lender, that a stock's blocks are as large as its plan says, or that a whole call never panics.
+No proof says that the outermost call gets round to every journal and to every waiting free, or that a stock is ever refilled. Nor does one say that a call tries every lender, that a stock's blocks are as large as its plan says, or that a whole call never panics. That `step_bounds` gives the numbers in the table of steps is only tested too.
 
 tests/rig.stet watches every step of the whole allocator, and checks that:
 - blocks never overlap, and the allocator never touches one that's held;
 - a handler never uses the heap, another level's journal or a level's stock in the middle of a call's work on them, which the rig judges without the activity word;
 - a loan leaves the lender above its minimum, and a call isn't refused what its own stock or an idle level had, unless a refill came during the call;
-- after each call by ordinary code, every deferred free has been applied exactly once, and every stock that the heap has room for is full;
+- after each call by ordinary code, every deferred free has been applied exactly once, and every stock is full unless the heap would refuse it a block;
 - an outermost handler that isn't interrupted does a whole batch of that work.
 
-It's run on six small systems with two interrupts at every step and level, and with three of rising level. slow/three_interrupts.stet tries three at any levels. Generated systems and long random storms go beyond those. Plain tests show that the highest level is refilled first.
+It's run on six small systems with two interrupts at every step and level, and with three of rising level. slow/three_interrupts.stet tries three at any levels. Generated systems, long random storms and nearly full heaps go beyond those. Plain tests show that the highest level is refilled first.
 
 ## What's checked at run time
-A call panics if its level is above `top_level`, or isn't above every call that's under way. Giving a block to an allocator that it didn't come from isn't reliably caught.
+A call panics if its level is above `top_level`, or isn't above every call that's under way. Giving a block to an allocator that it didn't come from isn't reliably caught, and can leave two holders with the same bytes.
