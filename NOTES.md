@@ -1,29 +1,36 @@
 # Notes
 
 ## Open questions
-- **When is a level "idle"?** It's taken to mean that the level isn't inside a call of the allocator. A handler that was interrupted between two of its calls counts as idle. So does one that has yet to make a call's first store, or whose outermost call has done its work and is looking whether there's anything to settle.
-- **May a loan leave a stock at exactly its minimum?** "Stays above its minimum" is taken literally, so no: the lender keeps at least its minimum plus one. That also satisfies the looser reading.
-- **Does a handler that is the outermost call have to settle everything?** If it did, a storm of higher interrupts could keep it there for ever, and its steps would have no bound. So a handler settles one batch, and leaves any more to the next outermost call. Ordinary code settles everything.
-- **May interrupts keep ordinary code in one call for as long as they keep coming?** They can, since it settles until nothing is left, and the spec bounds only handlers. A handler that allocates and frees a packet every 80 steps kept one call going for 529,027 steps, and at every 100 steps the longest was 546. The alternative is to settle only what was there when the call began to leave. Ordinary code could then return with frees still waiting.
-- **Should a block that's given to the wrong allocator be caught?** It isn't reliably. With two allocators of the same layout, it can silently free the other's block at that address, which then gets two holders. Catching it needs an id from the user for each allocator, kept in every `Block`.
-- **Should an outermost handler settle before it's refused?** It doesn't, so it can drop a packet while the memory for it is only waiting to be freed. With 49 small frees deferred and a batch of 8, three requests in a row were refused. Settling one batch first would save only one of them, and settling everything would leave its steps with no bound.
-- **Should the heap search further for a close fit?** It looks only at the first hole of about the right size, which keeps its steps bounded. So a stock of 1,514-byte blocks can stay empty while a hole of just that size lies behind one of 1,500. Giving all packets one size avoids that.
+- **May the allocator's own words grow for sharing?** "A block that's never shared takes no more memory than today" is taken to be about each block, and no block has grown. But the census has to find the shared ones, which takes 8 bytes for each level plus 4, once, whether or not anything is shared. So a memory that only just held its stocks may now be too small.
 
 ## Rules that must always hold
 1. No byte belongs to two blocks at once, and the allocator never writes in a block that somebody holds, wherever the interrupts land.
-2. A handler never waits for the code that it interrupted. Each of its calls ends within a number of memory steps that is known in advance.
+2. A handler never waits for the code that it interrupted. Each of its calls, including those that share, add a share, release or take back, ends within a number of memory steps that is known in advance.
 3. A handler never touches a half-updated list. Only the outermost call works on the main heap.
 4. A level lends a block only while it's idle, and only if its stock stays above its minimum.
 5. Every deferred free is applied exactly once, so no block is lost or freed twice.
 6. A stock that was drawn on is filled again, as soon as the journals are settled and the heap has room.
+7. While any share of a block is held, its bytes don't change and go to nobody else, wherever the interrupts land.
+8. Once its last share is released, a block and its bookkeeping are each freed exactly once.
 
 ## Other rules that a user would notice
 - An outermost call tries the heap, then its own stocks, and then a loan. Ordinary code may have stocks and may borrow, like any level.
-- When the heap can't serve it, ordinary code settles the journals and tries again. A handler doesn't, so it can be refused memory whose free is still deferred.
+- When the heap can't serve it, ordinary code settles the journals and tries again. A handler doesn't, so it can be refused memory whose free is still deferred, even several times in a row.
+- A handler that is the outermost call settles one batch, and leaves any more to the next outermost call. Ordinary code settles everything, so interrupts can keep it in one call for as long as they keep coming.
 - A call takes from the smallest of its own stocks that's large enough. It borrows from the lowest level first. A nested request that's larger than every stock's blocks is refused.
+- A level is idle when it isn't inside a call of the allocator. A handler that was interrupted between two of its calls is idle. So is one that has yet to make a call's first store, or whose outermost call has done its work and is looking whether there's anything to settle.
 - A level doesn't lend during the few steps in which another call is refilling or borrowing from one of its stocks.
 - Stocks are refilled to capacity, highest level first. A refill that the heap has no room for is tried again whenever the heap changes.
-- A stock's minimum only limits loans. Its own level can empty it.
-- The heap may refuse a request that its largest free block would only just hold, but not if that block is a sixteenth plus 16 bytes larger.
+- A loan leaves the lender at least its minimum plus one. The minimum only limits loans, so a stock's own level can empty it.
+- The heap may refuse a request that its largest free block would only just hold, but not if that block is a sixteenth plus 16 bytes larger. It looks only at the first hole of about the right size, so a stock of 1,514-byte blocks can stay empty while a hole of just that size lies behind one of 1,500. Giving all packets one size avoids that.
 - A request for 0 bytes gets a block of its own. A new block's bytes aren't cleared.
+- A block or a share has to go back to the allocator that it came from. Giving it to another isn't reliably caught.
 - In the driver, an interrupt waits while its own level or a higher one is running. Two that wait at one level are both handled.
+
+### Sharing
+- Bookkeeping is requested like any block of its size, so it can be borrowed, or use up a packet's block if no smaller stock has one.
+- Taking back succeeds if every other share's release had returned before the call began, and is refused while another share is held. If a release overlaps the call, it may go either way.
+- A nested last release defers two frees, of the block and of its bookkeeping, and a nested take-back defers one. Each counts in the census and toward a batch, and the block is no longer listed as shared.
+- When a call by ordinary code returns, every block whose last share has gone is free, and the stocks that were waiting for that room are refilled.
+- A share that's dropped without a release counts as held for ever, as a dropped block does.
+- A block can have 4,294,967,295 shares at once, which isn't checked. There's no limit on how many come and go.
