@@ -7,13 +7,15 @@
 
 pub module
 
-part census, settling, nesting_proof, owner_proof
+part census, settling, sharing, nesting_proof, owner_proof
 
 import ./core/activity { Activity, quiet }
 import ./core/backlog { Backlog, backlog_size }
+import ./core/bookkeeping { Bookkeeping }
 import ./core/heap { Heap }
 import ./core/journal { Journal, StockSet, journal_size, max_stocks }
 import ./core/memory as words { word_size }
+import ./core/roster { Roster }
 import ./core/stock as stocks { Stock }
 
 pub type Address = words.Address
@@ -71,8 +73,8 @@ pub type Allocator {
 }
   claim is_laid_out(@top_level, @stocks, @heap.start())
 
-// Memory begins with these, and then has a journal for each level, the stocks and the heap.
-// `unsettled` is 1 if the journals or the backlog may have work that can be done.
+// Memory begins with these, and then has a journal for each level, the roster, the stocks and the
+// heap. `unsettled` is 1 if the journals or the backlog may have work that can be done.
 const activity_word: Address = 0
 const unsettled_word: Address = word_size
 const pending = Backlog { address: 2 * word_size }
@@ -81,13 +83,17 @@ fn journal_of(level: Level) -> Journal {
   Journal { address: pending.address + backlog_size + u32(level) * journal_size }
 }
 
+fn roster_of(top_level: Level) -> Roster {
+  Roster { address: journal_of(top_level).address + journal_size, top_level }
+}
+
 // Takes over the whole of the memory, and fills the stocks. No handler may call the allocator until
 // this has returned.
 pub fn Allocator.new(edit memory: any Memory, config: Config) -> Allocator fails BadConfig {
   Config { top_level, batch, .. } = config
   if config.stocks.size > max_stocks { fail :too_many_stocks }
 
-  var placed = List<Stock>(), next = journal_of(top_level).address + journal_size
+  var placed = List<Stock>(), next = roster_of(top_level).end()
   for plan in config.stocks.sorted_by(each => (each.level, each.block_size)) {
     invariant is_laid_out(top_level, placed, next)
 
@@ -103,6 +109,7 @@ pub fn Allocator.new(edit memory: any Memory, config: Config) -> Allocator fails
   memory.store(unsettled_word, 0)
   pending.clear(edit memory)
   for level in 0..=top_level { journal_of(level).clear(edit memory) }
+  roster_of(top_level).clear(edit memory)
   for stock in placed {
     stock.clear(edit memory)
     for _ in 0..stock.plan.capacity {
@@ -118,10 +125,7 @@ pub fn Allocator.new(edit memory: any Memory, config: Config) -> Allocator fails
 // had without waiting. `level` is the caller's own.
 pub fn Allocator.allocate(self, edit memory: any Memory, level: Level, size: Size) -> Block? {
   call = @enter(edit memory, level)
-  var found: Address? = none
-  if call.is_outermost() { found = @allocate_from_heap(edit memory, call, size) }
-  if found is none { found = @take_from_stock(edit memory, level, size) }
-  if found is none { found = @borrow(edit memory, call, size) }
+  found = @find_block(edit memory, call, size)
   @leave(edit memory, call)
   Block { address: try found, size: u32(size) }
 }
@@ -129,14 +133,7 @@ pub fn Allocator.allocate(self, edit memory: any Memory, level: Level, size: Siz
 // Gives a block back, which always succeeds. Any level may free any level's block.
 pub fn Allocator.free(self, edit memory: any Memory, level: Level, take block: Block) {
   call = @enter(edit memory, level)
-  if call.is_outermost() {
-    @heap.free(edit memory, block.address)
-    retry_refills(edit memory)
-  } else {
-    journal_of(level).add_free(edit memory, block.address)
-    memory.store(unsettled_word, 1)
-  }
-
+  @give_back(edit memory, call, block.address)
   @leave(edit memory, call)
 }
 
@@ -175,6 +172,24 @@ fn Allocator.enter(self, edit memory: any Memory, level: Level) -> Call {
 }
 
 fn announce(edit memory: any Memory, now: Activity) { memory.store(activity_word, now.word) }
+
+fn Allocator.find_block(self, edit memory: any Memory, call: Call, size: Size) -> Address? {
+  var found: Address? = none
+  if call.is_outermost() { found = @allocate_from_heap(edit memory, call, size) }
+  if found is none { found = @take_from_stock(edit memory, call.level, size) }
+  if found is none { found = @borrow(edit memory, call, size) }
+  found
+}
+
+fn Allocator.give_back(self, edit memory: any Memory, call: Call, block: Address) {
+  if call.is_outermost() {
+    @heap.free(edit memory, block)
+    retry_refills(edit memory)
+  } else {
+    journal_of(call.level).add_free(edit memory, block)
+    memory.store(unsettled_word, 1)
+  }
+}
 
 fn Allocator.allocate_from_heap(self, edit memory: any Memory, call: Call, size: Size) -> Address? {
   var found = @heap.allocate(edit memory, size)

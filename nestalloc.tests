@@ -275,8 +275,8 @@ test "a level that's in a call doesn't lend" {
 test "the step bounds follow from the configuration alone" {
   var ram = Ram(u32(each(4096, 1 << 20)))
   allocator = Allocator(edit ram, lenders)
-  expect allocator.step_bounds(1) == StepBounds { nested: 18, outermost: 618 }
-  expect allocator.step_bounds(2) == StepBounds { nested: 23, outermost: 623 }
+  expect allocator.step_bounds(1) == StepBounds { nested: 18, outermost: 666 }
+  expect allocator.step_bounds(2) == StepBounds { nested: 23, outermost: 671 }
 }
 
 // Calls at `level` from inside a call at level 2.
@@ -296,4 +296,102 @@ fn panics_at(level: Level) -> Bool {
 test "a call at a level that couldn't be running panics" {
   sim.allow_panics(3)
   expect panics_at(1) and panics_at(2) and panics_at(4) and not panics_at(3)
+}
+
+fn share_new(allocator: Allocator, edit ram: Ram, level: Level, size: Size) -> Share {
+  block = allocator.allocate(edit ram, level, size) else panic("there's room for the block")
+  bytes_of(edit ram, block).fill(0x55)
+  :shared(share) = allocator.share(edit ram, level, take block) else panic("there's room to share")
+  share
+}
+
+test "a shared block is listed once, and is freed by its last release" {
+  var ram = Ram(64 * 1024)
+  allocator = Allocator(edit ram, Config { top_level: 2 })
+  (start, size) = (allocator.census(ram), each(1500, 0))
+  block = try allocator.allocate(edit ram, 0, size)
+  address = block.address
+  bytes_of(edit ram, block).fill(0x55)
+  :shared(first) = allocator.share(edit ram, 0, take block) else panic("the heap has room")
+
+  var shares = List.filled_by(4, _ => allocator.add_share(edit ram, 0, first))
+  shares.insert(each(0..=4), take first)
+  for left in reverse 1..=5 {
+    census = allocator.census(ram)
+    expect census.shared == [SharedBlock { address, shares: left }] and census.held.is_empty()
+    for share in shares {
+      expect share.address == address and share.size == size
+      expect shared_bytes(ram, share) == List.filled(size, u8(0x55))
+    }
+
+    allocator.release(edit ram, 0, shares.remove(0))
+  }
+
+  expect allocator.census(ram) == start
+}
+
+test "bookkeeping takes at most 16 bytes for each level plus 16, and a stock of that size serves" {
+  top_level = each(1..16)
+  size = bookkeeping_size(top_level)
+  expect size <= 16 * (top_level + 1) + 16 and bookkeeping_size(0) <= 32
+
+  var ram = Ram(4096)
+  plan = StockPlan { level: top_level, block_size: size, capacity: 2 }
+  allocator = Allocator(edit ram, Config { top_level, stocks: [plan] })
+  nested(allocator, edit ram, (edit inner) => {
+    _ = share_new(allocator, edit inner, top_level, 8)
+  })
+
+  expect allocator.census(ram).shared.size == 1 and stock_sizes(allocator, ram) == [0]
+}
+
+test "a nested last release defers the block and its bookkeeping" {
+  var ram = Ram(4096)
+  allocator = Allocator(edit ram, Config { top_level: 1, batch: 1 })
+  start = allocator.census(ram)
+  var shares: List<Share> = [share_new(allocator, edit ram, 0, 100)]
+  nested(allocator, edit ram, (edit inner) => allocator.release(edit inner, 1, shares.remove(0)))
+  for deferred in [2, 1] {
+    census = allocator.census(ram)
+    expect census.deferred == deferred and census.shared.is_empty() and census.held.is_empty()
+    allocator.settle(edit ram, 1)
+  }
+
+  expect allocator.census(ram) == start
+}
+
+test "the last release refills a stock that was waiting for its room" {
+  var ram = Ram(4096)
+  plan = StockPlan { level: 1, block_size: 500, capacity: 1 }
+  allocator = Allocator(edit ram, Config { top_level: 1, stocks: [plan] })
+  share = share_new(allocator, edit ram, 0, 500)
+  _ = take_all(allocator, edit ram, 1, 8)
+  expect stock_sizes(allocator, ram) == [0]
+  allocator.release(edit ram, each(0, 1), take share)
+  expect stock_sizes(allocator, ram) == [1]
+}
+
+test "a held block isn't taken for bookkeeping, whatever is in it" {
+  var ram = Ram(4096)
+  allocator = Allocator(edit ram, two_levels)
+  share = share_new(allocator, edit ram, 0, 100)
+  forged = try allocator.allocate(edit ram, 0, bookkeeping_size(1))
+  before = allocator.census(ram)
+  ram.bytes.copy_items(share.bookkeeping, forged.address, forged.size)
+  expect allocator.census(ram) == before and before.held == [forged.address]
+}
+
+test "a block can have a million shares at once, which take no memory" {
+  var ram = Ram(4096)
+  allocator = Allocator(edit ram, two_levels)
+  start = allocator.census(ram)
+  first = share_new(allocator, edit ram, 0, 100)
+  free_bytes = allocator.census(ram).free_bytes
+  var shares = List.filled_by(1_000_000, _ => allocator.add_share(edit ram, 1, first))
+  census = allocator.census(ram)
+  expect census.shared[0].shares == 1_000_001 and census.free_bytes == free_bytes
+
+  shares.push(take first)
+  for share in take shares { allocator.release(edit ram, 0, share) }
+  expect allocator.census(ram) == start
 }

@@ -48,11 +48,15 @@ fn Allocator.settle_batch(self, edit memory: any Memory, call: Call) {
 }
 
 fn Allocator.apply_frees(self, edit memory: any Memory) {
-  claim memory.steps() - old memory.steps() <= 31 * Int(@batch)
+  claim memory.steps() - old memory.steps() <= 37 * Int(@batch)
 
   for _ in 0..@batch {
-    block = pending.next_free(edit memory) else return
-    @heap.free(edit memory, block)
+    entry = pending.next_free(edit memory) else return
+    if bookkeeping.of_entry(entry) is some(books) {
+      roster_of(@top_level).remove(edit memory, books.member())
+    }
+
+    @heap.free(edit memory, bookkeeping.freed_by(entry))
   }
 }
 
@@ -103,7 +107,7 @@ fn Allocator.add_blocks(
 }
 
 // The most steps that settle_batch takes. It's 13 to collect a journal, 6 to find that a stock
-// can't be refilled, 31 to apply a free, and 32 to put a block in a stock.
+// can't be refilled, 37 to apply a free, and 32 to put a block in a stock.
 fn Allocator.batch_steps(self) -> Int {
-  5 + 13 * (@top_level + 1) + 6 * @stocks.size + (31 + 32) * Int(@batch)
+  5 + 13 * (@top_level + 1) + 6 * @stocks.size + (37 + 32) * Int(@batch)
 }

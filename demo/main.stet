@@ -76,6 +76,7 @@ fn area_name(area: Area) -> Text {
     :activity => "the activity word"
     :unsettled => "the unsettled word"
     :backlog => "the backlog"
+    :roster => "the roster"
     :heap => "the heap"
   }
 }

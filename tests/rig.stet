@@ -207,7 +207,7 @@ fn Rig.check_step(edit self, step: Step, area: Area) {
   needs_heap = match area {
     :activity | :stock(_) => false
     :unsettled => is_looking or starts_batch
-    :backlog => true
+    :backlog | :roster => true
     :journal(level) => level != call.level
     :heap => step.address() != call.freeing
   }

@@ -4,7 +4,7 @@ import ./rig { Scenario }
 
 // Handlers free the neighbors of the blocks that ordinary code is merging and splitting.
 pub const neighbors = Scenario {
-  memory_size: 768,
+  memory_size: 808,
   config: Config { top_level: 3, batch: 1 },
   setup: List.filled(8, :allocate(24)),
   scripts: [[:free(3), :allocate(40)], [:free(2), :free(2)], [:free(1)], [:free(0), :allocate(8)]],
@@ -12,7 +12,7 @@ pub const neighbors = Scenario {
 
 // Each handler draws on its stock while that's being refilled.
 pub const refills = Scenario {
-  memory_size: 768,
+  memory_size: 808,
   config: Config {
     top_level: 3,
     batch: 1,
@@ -27,7 +27,7 @@ pub const refills = Scenario {
 
 // Two levels borrow from one above them, which cuts in and empties its stock.
 pub const loans_from_above = Scenario {
-  memory_size: 768,
+  memory_size: 808,
   config: Config {
     top_level: 3,
     stocks: [StockPlan { level: 3, block_size: 16, capacity: 4, minimum: 1 }],
@@ -37,14 +37,14 @@ pub const loans_from_above = Scenario {
 
 // Two levels borrow from one below them, which may be in the middle of a call.
 pub const loans_from_below = Scenario {
-  memory_size: 768,
+  memory_size: 808,
   config: Config { top_level: 3, stocks: [StockPlan { level: 1, block_size: 16, capacity: 4 }] },
   scripts: [[:settle], [:allocate(16)], [:allocate(16)], [:allocate(16), :allocate(16)]],
 }
 
 // A borrower has several lenders to try, any of which may be in a call, being refilled or too low.
 pub const many_lenders = Scenario {
-  memory_size: 768,
+  memory_size: 808,
   config: Config {
     top_level: 3,
     batch: 1,
@@ -59,7 +59,7 @@ pub const many_lenders = Scenario {
 
 // The heap is full, so even outermost calls use the stocks, and refills have to wait for frees.
 pub const full_heap = Scenario {
-  memory_size: 720,
+  memory_size: 752,
   config: Config {
     top_level: 3,
     batch: 1,
