@@ -395,3 +395,41 @@ test "a block can have a million shares at once, which take no memory" {
   for share in take shares { allocator.release(edit ram, 0, share) }
   expect allocator.census(ram) == start
 }
+
+test "the only share can be taken back, and its bookkeeping is freed" {
+  var ram = Ram(4096)
+  allocator = Allocator(edit ram, two_levels)
+  start = allocator.census(ram)
+  first = share_new(allocator, edit ram, each(0, 1), 100)
+  address = first.address
+  second = allocator.add_share(edit ram, each(0, 1), first)
+
+  level = each(0, 1)
+  :refused(kept) = allocator.take_back(edit ram, level, take first) else panic("there are two")
+  expect allocator.census(ram).shared == [SharedBlock { address, shares: 2 }]
+  allocator.release(edit ram, each(0, 1), take second)
+  :taken(block) = allocator.take_back(edit ram, level, take kept) else panic("there's only one")
+
+  expect block.address == address and bytes_of(ram, block) == List.filled(100, u8(0x55))
+  census = allocator.census(ram)
+  expect census.held == [address] and census.shared.is_empty()
+  expect census.free_bytes == start.free_bytes - 104
+}
+
+test "a block that was taken back can be shared again while its old bookkeeping waits" {
+  var ram = Ram(4096)
+  allocator = Allocator(edit ram, small_and_large)
+  start = allocator.census(ram)
+  var shares: List<Share> = [share_new(allocator, edit ram, 0, 100)]
+  nested(allocator, edit ram, (edit inner) => {
+    :taken(block) = allocator.take_back(edit inner, 1, shares.remove(0)) else panic("it's alone")
+    :shared(share) = allocator.share(edit inner, 1, take block) else panic("the stock has a block")
+    shares.push(take share)
+  })
+
+  census = allocator.census(ram)
+  expect census.shared == [SharedBlock { address: shares[0].address, shares: 1 }]
+  expect census.deferred == 1 and census.held.is_empty()
+  allocator.release(edit ram, 0, shares.remove(0))
+  expect allocator.census(ram) == start
+}

@@ -62,6 +62,23 @@ pub fn Allocator.release(self, edit memory: any Memory, level: Level, take share
   @leave(edit memory, call)
 }
 
+pub type TakeBackResult = taken(Block) | refused(Share)
+
+// Turns the only share that's left into an ordinary block, and frees its bookkeeping. It's refused
+// while another share is held, and may be if another's release overlaps this call.
+pub fn Allocator.take_back(
+  self,
+  edit memory: any Memory,
+  level: Level,
+  take share: Share,
+) -> TakeBackResult {
+  call = @enter(edit memory, level)
+  is_only = share.books().tally(@top_level).is_only_share(edit memory, level)
+  if is_only { @free_bookkeeping(edit memory, call, share.books()) }
+  @leave(edit memory, call)
+  if is_only { :taken(Block { address: share.address, size: share.size }) } else { :refused(share) }
+}
+
 // A nested call may have cut into a release that's still reading the tally. That's safe, since a
 // deferred free writes only the link, and isn't applied until every such call is done with it.
 fn Allocator.free_bookkeeping(self, edit memory: any Memory, call: Call, books: Bookkeeping) {
