@@ -6,7 +6,8 @@
 pub module
 
 import ./nestalloc {
-  Address, Allocator, BadConfig, Block, Census, Config, Level, Memory, Ram, is_in_use,
+  Address, Allocator, BadConfig, Block, Census, Config, Level, Memory, Ram, Share, ShareResult,
+  TakeBackResult, is_in_use,
 }
 
 // The state that ordinary code and the handlers share, and the handlers themselves.
@@ -72,7 +73,7 @@ pub fn Processor.interrupt(edit self, level: Level) {
   @run_handlers()
 }
 
-// These three call the allocator, at the level of the code that's running.
+// These seven call the allocator, at the level of the code that's running.
 
 pub fn Processor.allocate(edit self, size: Size) -> Block? {
   (allocator, is_nested) = @begin_call()
@@ -91,6 +92,35 @@ pub fn Processor.settle(edit self) {
   (allocator, is_nested) = @begin_call()
   allocator.settle(edit self, @level)
   @end_call(is_nested)
+}
+
+pub fn Processor.share(edit self, take block: Block) -> ShareResult {
+  (allocator, is_nested) = @begin_call()
+  outcome = allocator.share(edit self, @level, block)
+  @end_call(is_nested)
+  outcome
+}
+
+// A share that's kept in the firmware has to be taken out of it for this call, since a handler
+// that cut in could otherwise release it.
+pub fn Processor.add_share(edit self, share: Share) -> Share {
+  (allocator, is_nested) = @begin_call()
+  added = allocator.add_share(edit self, @level, share)
+  @end_call(is_nested)
+  added
+}
+
+pub fn Processor.release(edit self, take share: Share) {
+  (allocator, is_nested) = @begin_call()
+  allocator.release(edit self, @level, share)
+  @end_call(is_nested)
+}
+
+pub fn Processor.take_back(edit self, take share: Share) -> TakeBackResult {
+  (allocator, is_nested) = @begin_call()
+  outcome = allocator.take_back(edit self, @level, share)
+  @end_call(is_nested)
+  outcome
 }
 
 pub fn Processor.census(self) -> Census { @allocator.census(@ram) }

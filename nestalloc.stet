@@ -147,6 +147,7 @@ pub fn Allocator.settle(self, edit memory: any Memory, level: Level) {
 // the handlers that do interrupt it are their own.
 pub data StepBounds { nested: Int, outermost: Int }
 
+// These are for `allocate`, `free` and `settle`. `sharing_bounds` has those of the other calls.
 pub fn Allocator.step_bounds(self, level: Level) -> StepBounds {
   require level > 0
 

@@ -277,6 +277,12 @@ test "the step bounds follow from the configuration alone" {
   allocator = Allocator(edit ram, lenders)
   expect allocator.step_bounds(1) == StepBounds { nested: 18, outermost: 666 }
   expect allocator.step_bounds(2) == StepBounds { nested: 23, outermost: 671 }
+  expect allocator.sharing_bounds(1) == SharingBounds {
+    share: StepBounds { nested: 30, outermost: 678 },
+    add_share: StepBounds { nested: 6, outermost: 630 },
+    release: StepBounds { nested: 24, outermost: 702 },
+    take_back: StepBounds { nested: 15, outermost: 669 },
+  }
 }
 
 // Calls at `level` from inside a call at level 2.

@@ -79,6 +79,28 @@ pub fn Allocator.take_back(
   if is_only { :taken(Block { address: share.address, size: share.size }) } else { :refused(share) }
 }
 
+pub data SharingBounds {
+  share: StepBounds,
+  add_share: StepBounds,
+  release: StepBounds,
+  take_back: StepBounds,
+}
+
+pub fn Allocator.sharing_bounds(self, level: Level) -> SharingBounds {
+  require level > 0
+
+  (levels, allocating) = (@top_level + 1, @step_bounds(level))
+  SharingBounds {
+    share: StepBounds {
+      nested: allocating.nested + 8 + levels,
+      outermost: allocating.outermost + 8 + levels,
+    },
+    add_share: StepBounds { nested: 6, outermost: 9 + @batch_steps() },
+    release: StepBounds { nested: 20 + levels, outermost: 77 + levels + @batch_steps() },
+    take_back: StepBounds { nested: 11 + levels, outermost: 44 + levels + @batch_steps() },
+  }
+}
+
 // A nested call may have cut into a release that's still reading the tally. That's safe, since a
 // deferred free writes only the link, and isn't applied until every such call is done with it.
 fn Allocator.free_bookkeeping(self, edit memory: any Memory, call: Call, books: Bookkeeping) {
