@@ -1,7 +1,7 @@
 import nestalloc { Config, Level, StockPlan }
 import random
 import nestalloc/driver { Interrupt, Processor, for_each_schedule }
-import ./rig { Action, Scenario }
+import ./rig { Action, Scenario, SharingCall }
 import ./scenarios { full_heap, scenarios }
 
 test "the rules hold wherever two interrupts land" {
@@ -74,6 +74,40 @@ test "the rules hold through a long storm" (seed: u32) {
   ordinary = List.filled_by(300, _ => if rng.chance(0.8) { Action.free(0) } else { :allocate(24) })
   scenario = Scenario { ..base, scripts: [ordinary] + base.scripts[1..] }
   expect rig.run(scenario, storm(edit rng, 3, 300, 2 << rng.below(7))) > 300
+}
+
+// Shares are given up more often than they're made, so blocks keep reaching their last one. Memory
+// is short, so bookkeeping is often borrowed or refused, and its bytes are soon used again.
+test "the rules hold through a storm of sharing" (seed: u32) {
+  set_time_limit(120s)
+  var rng = random.new(seed)
+  top_level: Level = if rng.chance(0.8) { rng.between(1, 3) } else { 15 }
+  plans = List.filled_by(rng.below(4), _ => StockPlan {
+    level: rng.between(0, top_level),
+    block_size: nestalloc.bookkeeping_size(top_level),
+    capacity: u8(rng.between(1, 4)),
+  })
+
+  scenario = Scenario {
+    memory_size: if top_level > 3 { 3072 } else { 1536 },
+    config: Config { top_level, stocks: plans, batch: u16(rng.between(1, 4)) },
+    scripts: List.filled_by(top_level + 1, level => {
+      List.filled_by(if level == 0 { 300 } else { 6 }, _ => sharing_action(edit rng))
+    }),
+  }
+
+  expect rig.run(scenario, storm(edit rng, top_level, 300, 4 << rng.below(7))) > 100
+}
+
+fn sharing_action(edit rng: random.Rng) -> Action {
+  pick = u8(rng.below(256))
+  match rng.below(9) {
+    0 | 1 => :allocate(pick % 41)
+    2 => :free(pick)
+    3 => :sharing(:release, pick)
+    4 => :sharing(:share, pick)
+    else => :sharing(SharingCall.all[rng.below(4)], pick)
+  }
 }
 
 // Frames differ a little in size, so the heap has holes that only just fit a block, or only just

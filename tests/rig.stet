@@ -1,10 +1,14 @@
 // Firmware that makes scripted calls, and panics at the first step that breaks one of the rules. It
 // uses only what a user of the package can, and keeps its own account of who holds what.
-import nestalloc { Address, Area, Block, Census, Config, Level, StockCount, bytes_of, is_in_use }
+import nestalloc {
+  Address, Area, Block, Census, Config, Level, Share, SharedBlock, StepBounds, StockCount,
+  bookkeeping_size, bytes_of, is_in_use,
+}
 import nestalloc/driver { Firmware, Interrupt, Processor, Step }
 
-// `free` picks one of the blocks that are held, whichever level got it.
-pub type Action = allocate(u16) | free(u8) | settle
+// A u8 picks one of the blocks or shares that are held, whichever level got it.
+pub type Action = allocate(u16) | free(u8) | settle | sharing(SharingCall, u8)
+pub type SharingCall = share | add_share | release | take_back
 
 pub data Scenario {
   memory_size: u32,
@@ -21,6 +25,9 @@ pub data Scenario {
 data OpenCall {
   level: Level,
   freeing: Address?,
+  sharing: SharingCall?,
+  // The bookkeeping that it was given, or for `share` the last word that it read from a stock.
+  bookkeeping: Address?,
   // The activity word as the call began, which it has to put back.
   found: u32,
   // The census as a handler's call began, if one could be taken.
@@ -39,10 +46,20 @@ data OpenCall {
   last_area: Area = :activity,
 }
 
+// A share counts from when it's returned until its release begins. The block that `share` is
+// working on counts as one, and has no bookkeeping yet.
+data Account { address: Address, size: u32, shares: Size = 1, bookkeeping: Address? = none }
+
 type Rig {
   scripts: List<List<Action>>,
   batch: Size,
+  bookkeeping_size: u32,
   held: List<Block> = [],
+  // The shares that no call is using, and an account for each block that has any at all.
+  shares: List<Share> = [],
+  accounts: List<Account> = [],
+  // The bookkeeping that may be on the roster. It's kept here until ordinary code has settled.
+  enrolled: List<Address> = [],
   calls: List<OpenCall> = [],
   // The level that stored to a stock in the last step, and the counts from before that step.
   stock_change: (Level, List<StockCount>)? = none,
@@ -50,7 +67,12 @@ type Rig {
 
 // Returns the number of steps at which an interrupt could have come.
 pub fn run(scenario: Scenario, schedule: [Interrupt]) -> Size {
-  rig = Rig { scripts: scenario.scripts, batch: scenario.config.batch }
+  rig = Rig {
+    scripts: scenario.scripts,
+    batch: scenario.config.batch,
+    bookkeeping_size: bookkeeping_size(scenario.config.top_level),
+  }
+
   var cpu = Processor.new(scenario.memory_size, scenario.config, take rig)
   for action in scenario.setup { perform(edit cpu, action) }
 
@@ -65,10 +87,12 @@ pub fn run(scenario: Scenario, schedule: [Interrupt]) -> Size {
     verify(census.deferred == 0, "ordinary code left a free unsettled")
     verify(not could_refill(census), "ordinary code left a stock that the heap has room for")
     verify(not would_refill(cpu, census), "ordinary code left a stock that the heap would fill")
+    cpu.firmware.enrolled = cpu.firmware.accounts.filter_map(account => account.bookkeeping)
   }
 
   steps = cpu.steps - start
   cpu.firmware.scripts = scenario.scripts.map(_ => List<Action>())
+  while cpu.firmware.shares.size > 0 { perform(edit cpu, :sharing(:release, 0)) }
   while cpu.firmware.held.size > 0 { perform(edit cpu, :free(0)) }
   for count in census_checked(cpu).stocks {
     verify(count.blocks == count.plan.capacity, "a stock wasn't refilled")
@@ -89,6 +113,11 @@ Rig is Firmware {
 
     area = cpu.allocator.area_of(step.address())
     cpu.firmware.check_step(step, area)
+    if area is :stock(_) and step is :load(address) {
+      edit call = cpu.firmware.calls[cpu.firmware.calls.size - 1]
+      if call.sharing == :share { call.bookkeeping = cpu.ram.word(address) }
+    }
+
     if area is :stock(_) and step is :store(_, _) {
       cpu.firmware.stock_change = (cpu.level, cpu.allocator.stock_counts(cpu.ram))
     }
@@ -115,10 +144,100 @@ fn perform(edit cpu: Processor<Rig>, action: Action) {
       cpu.settle()
       _ = end_call(edit cpu)
     }
+    :sharing(:share, pick) => share_block(edit cpu, pick)
+    :sharing(:add_share, pick) => add_share(edit cpu, pick)
+    :sharing(:release, pick) => release(edit cpu, pick)
+    :sharing(:take_back, pick) => take_back(edit cpu, pick)
   }
 }
 
-fn begin_call(edit cpu: Processor<Rig>, freeing: Address?) {
+fn share_block(edit cpu: Processor<Rig>, pick: u8) {
+  if cpu.firmware.held.is_empty() { return }
+  block = cpu.firmware.held.remove(Int(pick) % cpu.firmware.held.size)
+  (address, size) = (block.address, block.size)
+  cpu.firmware.accounts.push(Account { address, size })
+  begin_call(edit cpu, none, :share)
+  outcome = cpu.share(take block)
+  call = end_call(edit cpu)
+  match take outcome {
+    :shared(share) => {
+      is_apart = not cpu.firmware.is_taken(share.bookkeeping, cpu.firmware.bookkeeping_size)
+      verify(is_apart, "bookkeeping overlaps another block")
+      cpu.firmware.account(address).bookkeeping = share.bookkeeping
+      cpu.firmware.enrolled.push(share.bookkeeping)
+      cpu.firmware.keep(take share)
+    }
+    :refused(kept) => {
+      check_refusal(cpu, call, cpu.firmware.bookkeeping_size)
+      close_account(edit cpu, address, take kept)
+    }
+  }
+}
+
+fn add_share(edit cpu: Processor<Rig>, pick: u8) {
+  share = cpu.firmware.pick_share(pick) else return
+  begin_call(edit cpu, none, :add_share, share.bookkeeping)
+  added = cpu.add_share(share)
+  _ = end_call(edit cpu)
+  cpu.firmware.account(share.address).shares += 1
+  cpu.firmware.keep(take share)
+  cpu.firmware.keep(take added)
+}
+
+fn release(edit cpu: Processor<Rig>, pick: u8) {
+  share = cpu.firmware.pick_share(pick) else return
+  cpu.firmware.account(share.address).shares -= 1
+  cpu.firmware.accounts.retain(account => account.shares > 0)
+  begin_call(edit cpu, share.address, :release, share.bookkeeping)
+  cpu.release(take share)
+  _ = end_call(edit cpu)
+}
+
+fn take_back(edit cpu: Processor<Rig>, pick: u8) {
+  share = cpu.firmware.pick_share(pick) else return
+  address = share.address
+  was_alone = cpu.firmware.account(address).shares == 1
+    and not cpu.firmware.calls.any(lower => lower.sharing == :release and lower.freeing == address)
+
+  begin_call(edit cpu, none, :take_back, share.bookkeeping)
+  outcome = cpu.take_back(take share)
+  _ = end_call(edit cpu)
+  match take outcome {
+    :taken(block) => close_account(edit cpu, address, take block)
+    :refused(kept) => {
+      verify(not was_alone, "the only share couldn't be taken back")
+      cpu.firmware.keep(take kept)
+    }
+  }
+}
+
+fn Rig.account(self, address: Address) -> edit Account {
+  @accounts.first_where(account => account.address == address) else panic("a share has no block")
+}
+
+fn Rig.pick_share(edit self, pick: u8) -> Share? {
+  if @shares.is_empty() { none } else { @shares.remove(Int(pick) % @shares.size) }
+}
+
+fn Rig.keep(edit self, take share: Share) {
+  verify(share.size == @account(share.address).size, "a share isn't the size of its block")
+  @shares.push(take share)
+}
+
+fn close_account(edit cpu: Processor<Rig>, address: Address, take block: Block) {
+  Account { size, shares, .. } = cpu.firmware.account(address)
+  verify(shares == 1, "a block was taken back while another share was held")
+  verify(block.address == address and block.size == size, "a different block was handed back")
+  cpu.firmware.accounts.retain(account => account.address != address)
+  hold(edit cpu, take block)
+}
+
+fn begin_call(
+  edit cpu: Processor<Rig>,
+  freeing: Address?,
+  sharing: SharingCall? = none,
+  bookkeeping: Address? = none,
+) {
   for edit lower in cpu.firmware.calls { lower.is_interrupted = true }
   is_quiet = not is_in_use(cpu.ram)
   verify(
@@ -126,20 +245,38 @@ fn begin_call(edit cpu: Processor<Rig>, freeing: Address?) {
     "the heap was never given up",
   )
   before: Census? = if cpu.level > 0 and is_quiet { cpu.census() } else { none }
-  cpu.firmware.calls.push(OpenCall { level: cpu.level, freeing, found: cpu.ram.word(0), before })
+  cpu.firmware.calls.push(OpenCall {
+    level: cpu.level,
+    freeing,
+    sharing,
+    bookkeeping,
+    found: cpu.ram.word(0),
+    before,
+  })
 }
 
 fn end_call(edit cpu: Processor<Rig>) -> OpenCall {
   call = cpu.firmware.calls.pop() else panic("a call was begun")
   verify(cpu.ram.word(0) == call.found, "a call returned without leaving")
   if call.level > 0 {
-    bounds = cpu.allocator.step_bounds(call.level)
+    bounds = bounds_of(cpu, call)
     bound = if call.is_owner { bounds.outermost } else { bounds.nested }
     verify(call.steps <= bound, "a handler took too many steps")
   }
 
   if call.before is some(before) and not call.is_interrupted { check_batch(cpu, call, before) }
   call
+}
+
+fn bounds_of(cpu: Processor<Rig>, call: OpenCall) -> StepBounds {
+  kind = call.sharing else return cpu.allocator.step_bounds(call.level)
+  bounds = cpu.allocator.sharing_bounds(call.level)
+  match kind {
+    :share => bounds.share
+    :add_share => bounds.add_share
+    :release => bounds.release
+    :take_back => bounds.take_back
+  }
 }
 
 // An outermost handler does a whole batch of the work that's waiting, whichever level it's for.
@@ -175,20 +312,49 @@ fn has_room(census: Census, size: Size) -> Bool {
 
 fn hold(edit cpu: Processor<Rig>, take block: Block) {
   verify(block.address % 8 == 0, "a block isn't aligned")
-  verify(not cpu.firmware.is_held(block.address, max(block.size, 1)), "two blocks overlap")
+  verify(not cpu.firmware.is_taken(block.address, max(block.size, 1)), "two blocks overlap")
   bytes_of(edit cpu.ram, block).fill(0xff)
   cpu.firmware.held.push(take block)
 }
 
+// Whether any of these bytes are in a block that's held, whole or by a share.
 fn Rig.is_held(self, address: Address, size: u32) -> Bool {
-  @held.any(
-    block => address < block.address + max(block.size, 1) and block.address < address + size
-  )
+  @held.any(block => overlaps(address, size, block.address, block.size))
+    or @accounts.any(account => overlaps(address, size, account.address, account.size))
+}
+
+// The same, or in the bookkeeping of such a block.
+fn Rig.is_taken(self, address: Address, size: u32) -> Bool {
+  @is_held(address, size) or @accounts.any(account => {
+    start = account.bookkeeping else return false
+    overlaps(address, size, start, @bookkeeping_size) and not @may_be_taken_back(account)
+  })
+}
+
+// A call that takes a block back frees the bookkeeping before it returns.
+fn Rig.may_be_taken_back(self, account: Account) -> Bool {
+  account.shares == 1
+    and @calls.any(call => call.sharing == :take_back and call.bookkeeping == account.bookkeeping)
+}
+
+fn overlaps(address: Address, size: u32, block: Address, block_size: u32) -> Bool {
+  address < Int(block) + max(block_size, 1) and block < address + size
+}
+
+// Whether the running call may touch this word without owning the heap. Adding to the roster writes
+// in the bookkeeping that was added before.
+fn Rig.is_own_word(self, address: Address) -> Bool {
+  call = @calls[@calls.size - 1]
+  address == call.freeing
+    or (call.bookkeeping is some(start) and overlaps(address, 4, start, @bookkeeping_size))
+    or (call.sharing == :share
+      and @enrolled.any(start => overlaps(address, 4, start, @bookkeeping_size)))
 }
 
 fn Rig.check_step(edit self, step: Step, area: Area) {
   verify(area != :heap or not @is_held(step.address(), 4), "the allocator touched a held block")
 
+  is_own_word = area == :heap and @is_own_word(step.address())
   edit call = @calls[@calls.size - 1]
   call.steps += 1
   call.last_area = area
@@ -207,9 +373,10 @@ fn Rig.check_step(edit self, step: Step, area: Area) {
   needs_heap = match area {
     :activity | :stock(_) => false
     :unsettled => is_looking or starts_batch
-    :backlog | :roster => true
+    :backlog => true
+    :roster => call.sharing != :share
     :journal(level) => level != call.level
-    :heap => step.address() != call.freeing
+    :heap => not is_own_word
   }
 
   call.is_owner = call.is_owner or needs_heap
@@ -270,6 +437,12 @@ fn OpenCall.may_stop_loan(self, lender: Level) -> Bool {
 fn census_checked(cpu: Processor<Rig>) -> Census {
   census = cpu.census()
   verify(census.held == cpu.firmware.held.map(block => block.address).sorted(), "a block was lost")
+  shared = cpu.firmware.accounts.map(account => SharedBlock {
+    address: account.address,
+    shares: account.shares,
+  })
+
+  verify(census.shared == shared.sorted_by(block => block.address), "the shares were miscounted")
   census
 }
 

@@ -1,6 +1,6 @@
 // Small systems in which the levels get in each other's way.
 import nestalloc { Config, StockPlan }
-import ./rig { Scenario }
+import ./rig { Action, Scenario }
 
 // Handlers free the neighbors of the blocks that ordinary code is merging and splitting.
 pub const neighbors = Scenario {
@@ -69,6 +69,40 @@ pub const full_heap = Scenario {
   scripts: [[:allocate(40)], [:allocate(40)], [:allocate(40), :allocate(40)], [:free(0)]],
 }
 
+const share = Action.sharing(:share, 0)
+const add_share = Action.sharing(:add_share, 0)
+const release = Action.sharing(:release, 0)
+const take_back = Action.sharing(:take_back, 0)
+
+// Any level's release may be the last, while a share moves from one level's count to another's.
+pub const last_release = Scenario {
+  memory_size: 808,
+  config: Config { top_level: 3, batch: 1 },
+  setup: [:allocate(24), share, add_share, add_share],
+  scripts: [[release], [release], [add_share, release], [release, :allocate(24)]],
+}
+
+// Levels try to take a block back, while the other share is being released or replaced.
+pub const taking_back = Scenario {
+  memory_size: 808,
+  config: Config { top_level: 3, batch: 1 },
+  setup: [:allocate(24), share, add_share],
+  scripts: [[take_back], [release], [add_share, release], [take_back]],
+}
+
+// Handlers join the roster while the heap's owner takes their earlier bookkeeping off it. One of
+// them has to borrow.
+pub const busy_roster = Scenario {
+  memory_size: 1024,
+  config: Config {
+    top_level: 3,
+    batch: 2,
+    stocks: [StockPlan { level: 1, block_size: 40, capacity: 3 }],
+  },
+  setup: List.filled(3, :allocate(8)),
+  scripts: [[:settle], [share, take_back], [share], [release]],
+}
+
 pub const scenarios: List<Scenario> = [
   neighbors,
   refills,
@@ -76,4 +110,7 @@ pub const scenarios: List<Scenario> = [
   loans_from_below,
   many_lenders,
   full_heap,
+  last_release,
+  taking_back,
+  busy_roster,
 ]
