@@ -90,6 +90,14 @@ pub const taking_back = Scenario {
   scripts: [[take_back], [release], [add_share, release], [take_back]],
 }
 
+// One level adds a share and another releases one, so a count that sees only the second is too low.
+pub const handover = Scenario {
+  memory_size: 808,
+  config: Config { top_level: 3 },
+  setup: [:allocate(24), share, add_share],
+  scripts: [[take_back, release], [add_share], [release], [add_share]],
+}
+
 // Handlers join the roster while the heap's owner takes their earlier bookkeeping off it. One of
 // them has to borrow.
 pub const busy_roster = Scenario {
@@ -112,5 +120,6 @@ pub const scenarios: List<Scenario> = [
   full_heap,
   last_release,
   taking_back,
+  handover,
   busy_roster,
 ]
