@@ -1,6 +1,7 @@
 // A home router on the simulated processor. Two handlers receive packets, ordinary code forwards
-// them, and a third handler frees them once they're sent.
-import nestalloc { Area, Block, Config, Level, StockPlan, bytes_of }
+// them, and a third handler frees them once they're sent. A broadcast frame is shared among all the
+// ports instead, and each port releases its share at its own level.
+import nestalloc { Area, Block, Config, Level, Share, StockPlan, bookkeeping_size, bytes_of }
 import random
 import nestalloc/driver { Firmware, Interrupt, Processor, Step }
 
@@ -10,10 +11,20 @@ const ethernet_level = 3
 
 const level_names: List<Text> = ["forwarding", "sent", "wifi", "ethernet"]
 
+// For each port, the level whose handler finishes with its broadcast frames.
+const port_levels: List<Level> = [
+  sent_level,
+  sent_level,
+  wifi_level,
+  ethernet_level,
+  ethernet_level,
+]
+
 const config = Config {
   top_level: ethernet_level,
   batch: 4,
   stocks: [
+    StockPlan { level: wifi_level, block_size: bookkeeping_size(ethernet_level), capacity: 2 },
     StockPlan { level: wifi_level, block_size: 1536, capacity: 2 },
     StockPlan { level: ethernet_level, block_size: 128, capacity: 4, minimum: 1 },
     StockPlan { level: ethernet_level, block_size: 1536, capacity: 6, minimum: 2 },
@@ -24,7 +35,11 @@ type Router {
   rng: random.Rng = random.new(1),
   received: Deque<Block> = Deque(),
   sending: Deque<Block> = Deque(),
+  // The broadcast frames that each level's ports are sending.
+  flooding: List<List<Share>> = List.filled_by(level_names.size, _ => List<Share>()),
+  broadcast_chance: F64 = 0.0,
   forwarded: Int = 0,
+  flooded: Int = 0,
   dropped: Int = 0,
   // If this isn't none, it gets the level and the area of each step.
   visits: List<(Level, Area)>? = none,
@@ -33,6 +48,7 @@ type Router {
 Router is Firmware {
   // allow(may-not-terminate): Only a higher level can cut into a handler.
   fn handle_interrupt(edit cpu: Processor<Router>) {
+    release_sent(edit cpu)
     if cpu.level == sent_level { free_sent(edit cpu) } else { receive(edit cpu) }
   }
 
@@ -51,7 +67,33 @@ fn receive(edit cpu: Processor<Router>) {
   }
 
   bytes_of(edit cpu.ram, packet).fill(u8(cpu.level))
-  cpu.firmware.received.push_back(take packet)
+  if cpu.firmware.rng.chance(cpu.firmware.broadcast_chance) {
+    flood(edit cpu, take packet)
+  } else {
+    cpu.firmware.received.push_back(take packet)
+  }
+}
+
+fn flood(edit cpu: Processor<Router>, take frame: Block) {
+  match cpu.share(take frame) {
+    :shared(first) => {
+      for level in port_levels[1..] {
+        share = cpu.add_share(first)
+        cpu.firmware.flooding[level].push(take share)
+      }
+
+      cpu.firmware.flooding[port_levels[0]].push(take first)
+      cpu.firmware.flooded += 1
+    }
+    :refused(unshared) => {
+      cpu.free(take unshared)
+      cpu.firmware.dropped += 1
+    }
+  }
+}
+
+fn release_sent(edit cpu: Processor<Router>) {
+  while cpu.firmware.flooding[cpu.level].pop() is some(share) { cpu.release(take share) }
 }
 
 fn free_sent(edit cpu: Processor<Router>) {
@@ -98,14 +140,41 @@ fn show_one_call() {
   }
 }
 
+fn show_flood() {
+  var cpu = Processor.new(64 * 1024, config, Router { broadcast_chance: 1.0 })
+  cpu.schedule(Interrupt { step: 2, level: wifi_level })
+  cpu.settle()
+  Console.print(
+    "\nWifi cuts into a call, and floods a broadcast frame to {port_levels.size} ports:"
+  )
+  Console.print("  at first, {sharing_text(cpu)}")
+
+  cpu.firmware.broadcast_chance = 0.0
+  for level in [ethernet_level, sent_level, wifi_level] {
+    cpu.interrupt(level)
+    Console.print("  after {level_names[level]} has run, {sharing_text(cpu)}")
+  }
+}
+
+fn sharing_text(cpu: Processor<Router>) -> Text {
+  block = cpu.census().shared.first() else return "the frame is free"
+  "the frame at {block.address} has {block.shares.with_noun("share", "shares")}"
+}
+
 fn show_storm(interrupts: Size) {
-  var cpu = Processor.new(64 * 1024, config, Router {}), rng = random.new(2), step = 0
+  var cpu = Processor.new(64 * 1024, config, Router { broadcast_chance: 0.05 })
+  var rng = random.new(2), step = 0
   for _ in 0..interrupts {
     step += if rng.chance(0.5) { rng.below(12) } else { rng.below(400) }
     cpu.schedule(Interrupt { step, level: rng.between(sent_level, ethernet_level) })
   }
 
-  while cpu.steps <= step or cpu.firmware.received.size > 0 { forward(edit cpu) }
+  while cpu.steps <= step { forward(edit cpu) }
+
+  // Each port finishes its broadcasts, and whatever else comes in meanwhile is forwarded.
+  cpu.firmware.broadcast_chance = 0.0
+  for level in wifi_level..=ethernet_level { cpu.interrupt(level) }
+  while cpu.firmware.received.size > 0 { forward(edit cpu) }
   cpu.interrupt(sent_level)
 
   Console.print(
@@ -114,18 +183,23 @@ fn show_storm(interrupts: Size) {
   Console.print(
     "  {cpu.firmware.forwarded.with_commas()} packets forwarded, {cpu.firmware.dropped} dropped"
   )
-  Console.print("  {cpu.census().held.size} blocks still held")
+  Console.print("  {cpu.firmware.flooded.with_commas()} broadcast frames flooded")
+  census = cpu.census()
+  Console.print("  {census.held.size} blocks still held, and {census.shared.size} still shared")
   for level in sent_level..=ethernet_level { print_longest(cpu, level) }
 }
 
 fn print_longest(cpu: Processor<Router>, level: Level) {
-  (longest, bounds) = (cpu.longest[level], cpu.allocator.step_bounds(level))
-  nested = "{longest.nested} steps nested (bound {bounds.nested})"
-  outermost = "{longest.outermost} outermost (bound {bounds.outermost})"
+  // No other call has a larger bound than both of these.
+  (longest, bounds) = (cpu.longest[level], cpu.allocator.sharing_bounds(level))
+  (share, release) = (bounds.share, bounds.release)
+  nested = "{longest.nested} steps nested (bound {max(share.nested, release.nested)})"
+  outermost = "{longest.outermost} outermost (bound {max(share.outermost, release.outermost)})"
   Console.print("  longest call of {level_names[level]}: {nested}, {outermost}")
 }
 
 fn main() {
   show_one_call()
+  show_flood()
   show_storm(100_000)
 }
