@@ -1,11 +1,11 @@
 // Proofs about which words a nested call touches, and when, whatever else its loads return.
 part of nestalloc
 
-// Whether the journals, the stocks and the heap follow each other without overlapping.
+// Whether the journals, the roster, the stocks and the heap follow each other without overlapping.
 spec fn is_laid_out(top_level: Level, all: [Stock], heap_start: Int) -> Bool {
-  journal_start(top_level + 1) <= heap_start
+  roster_stop(top_level) <= heap_start
     and (every stock in all {
-      journal_start(top_level + 1) <= stock.start() and stock.stop() <= heap_start
+      roster_stop(top_level) <= stock.start() and stock.stop() <= heap_start
     })
     and every j in 0..all.size {
       every i in 0..j { all[i].stop() <= all[j].start() }
@@ -13,6 +13,7 @@ spec fn is_laid_out(top_level: Level, all: [Stock], heap_start: Int) -> Bool {
 }
 
 spec fn journal_start(level: Int) -> Int { pending.address + backlog_size + level * journal_size }
+spec fn roster_stop(top_level: Int) -> Int { journal_start(top_level + 1) + 12 + 8 * top_level }
 
 // A memory as one call sees it. The handlers that cut in put the activity word back, and leave the
 // call's journal open at one of its pages. They may do anything to every other word.

@@ -9,10 +9,8 @@ spec fn is_shown(level: Level) -> Bool {
 }
 
 internal fn Allocator.any_call(self, edit memory: Unruly, level: Level, take request: Request) {
-  // A call shows itself before it allocates from the heap. `any_search` goes on from there.
-  claim before Allocator.allocate_from_heap<Unruly>(_, _, call) {
-    is_shown(level) and call.level == level
-  }
+  // A call shows itself before it looks for a block. `any_search` goes on from there.
+  claim before Allocator.find_block<Unruly>(_, _, call) { is_shown(level) and call.level == level }
 
   // The owner reserves a stock while it adds to it, so that nobody borrows from it meanwhile.
   claim before Stock.deposit<Unruly>(stock) {
@@ -35,6 +33,8 @@ internal fn Allocator.any_call(self, edit memory: Unruly, level: Level, take req
 // The other claims are each about one way into the heap, a stock, the journals or the backlog. So
 // there mustn't be a way around them.
 internal fn Allocator.any_route(self, edit memory: Unruly, level: Level, take request: Request) {
+  claim never uses Allocator.allocate_from_heap except [Allocator.find_block]
+  claim never uses Stock.withdraw except [Allocator.find_block]
   claim never uses Heap.allocate except [Allocator.allocate_from_heap, Allocator.settle_batch]
   claim never uses Heap.free except [Allocator.free, Allocator.settle_batch]
   claim never uses Allocator.settle_batch except [Allocator.allocate_from_heap, Allocator.leave]
@@ -53,7 +53,7 @@ internal fn Allocator.any_route(self, edit memory: Unruly, level: Level, take re
 // A call uses a stock only as the proofs about stocks assume, and only if its plan is large enough.
 internal fn Allocator.any_draw(self, edit memory: Unruly, level: Level, size: Size) {
   claim before Stock.withdraw<Unruly>(stock) {
-    is_shown(level) and stock.plan.level == level and stock.plan.block_size >= size
+    stock.plan.level == level and stock.plan.block_size >= size
   }
 
   claim before Stock.lend<Unruly>(stock) {
@@ -63,10 +63,11 @@ internal fn Allocator.any_draw(self, edit memory: Unruly, level: Level, size: Si
   _ = @allocate(edit memory, level, size)
 }
 
+// The activity word goes on showing the call while it uses the heap and the stocks.
 internal fn Allocator.any_search(self, edit memory: Unruly, call: Call, size: Size) {
   claim before announce<Unruly>(_, now) { has_bit32(now.word, call.level) }
 
-  _ = @allocate_from_heap(edit memory, call, size)
+  _ = @find_block(edit memory, call, size)
 }
 
 // A call that's leaving uses the heap only in a batch, and shows itself again before each.
@@ -79,6 +80,11 @@ internal fn Allocator.any_exit(self, edit memory: Unruly, call: Call) {
   claim never uses Heap.free except [Allocator.settle_batch]
 
   @leave(edit memory, call)
+}
+
+// The entry for bookkeeping is the address of its second word.
+spec fn block_of(entry: Address) -> Address {
+  if entry % 8 == 4 { entry - 4 } else { entry }
 }
 
 internal fn Allocator.any_batch(self, edit memory: Unruly, call: Call) {
@@ -97,17 +103,28 @@ internal fn Allocator.any_batch(self, edit memory: Unruly, call: Call) {
   claim Backlog.add_frees<Unruly>.calls.size
     == Journal.collect<Unruly>.calls.count(each => each.result is some(some(_)))
 
-  // What comes out of the backlog is freed in the heap, once, and nothing else is.
+  // The block of each entry in the backlog is freed in the heap, once, and nothing else is.
   claim after Backlog.next_free<Unruly> returned some(next) {
-    Heap.free<Unruly>(block: next) called
+    Heap.free<Unruly>(block: block_of(next)) called
   }
 
   claim before Heap.free<Unruly>(_, _, block) {
-    last Backlog.next_free<Unruly> returned some(next) and next == block
+    last Backlog.next_free<Unruly> returned some(next) and block_of(next) == block
   }
 
   claim Heap.free<Unruly>.calls.size
     == Backlog.next_free<Unruly>.calls.count(each => each.result is some(some(_)))
+
+  // Bookkeeping leaves the roster before it's freed, and nothing else does.
+  claim before Heap.free<Unruly>(_, _, block) {
+    last Backlog.next_free<Unruly> returned some(next)
+      and (next == block
+        or (last Roster.remove<Unruly>(_, _, member) returned _ and member == block + 8))
+  }
+
+  claim before Roster.remove<Unruly>(_, _, member) {
+    last Backlog.next_free<Unruly> returned some(next) and next % 8 == 4 and member == next + 4
+  }
 
   @settle_batch(edit memory, call)
 }
