@@ -126,6 +126,106 @@ internal fn Allocator.nested_free(self, edit memory: Watched, level: Level, take
   @free(edit memory, level, block)
 }
 
+spec fn Allocator.is_in_bookkeeping(self, start: Address, address: Address) -> Bool {
+  start <= address < start + bookkeeping_size(@top_level)
+}
+
+// The calls on a share also use its bookkeeping, and only the last release writes in the block.
+internal fn Allocator.nested_on_share(
+  self,
+  edit memory: Watched,
+  level: Level,
+  take share: Share,
+  is_release: Bool,
+  is_addition: Bool,
+) {
+  proved require memory.activity != 0,
+    memory.journal == journal_start(level),
+    share.address >= @heap.start(),
+    share.bookkeeping >= @heap.start()
+
+  spec found = Activity { word: old memory.activity }
+  claim before Watched.load(_, address) {
+    @is_open_to(level, found, address) or @is_in_bookkeeping(share.bookkeeping, address)
+  }
+
+  claim before Watched.store(_, address, _) {
+    @is_open_to(level, found, address)
+      or @is_in_bookkeeping(share.bookkeeping, address)
+      or (address == share.address and Tally.release<Watched> returned true)
+  }
+
+  claim before Watched.load(now, address) {
+    @is_announced(level, found.entered_by(level), now.activity, address)
+  }
+
+  claim before Watched.store(now, address, _) {
+    @is_announced(level, found.entered_by(level), now.activity, address)
+  }
+
+  claim memory.activity == old memory.activity
+
+  if is_release {
+    @release(edit memory, level, share)
+  } else if is_addition {
+    _ = @add_share(edit memory, level, share)
+  } else {
+    _ = @take_back(edit memory, level, share)
+  }
+}
+
+spec fn Allocator.is_own_head(self, level: Level, address: Address) -> Bool {
+  any page in 0..2 {
+    address == journal_start(@top_level + 1) + 4 + 8 * level + 4 * page
+  }
+}
+
+// Sharing also uses the bookkeeping that it gets, and its own level's list on the open page.
+spec fn Allocator.is_open_to_sharing(
+  self,
+  level: Level,
+  found: Activity,
+  address: Address,
+) -> Bool {
+  @is_open_to(level, found, address)
+    or (last Allocator.find_block<Watched> returned some(start)
+      and @is_in_bookkeeping(start, address))
+    or address == journal_start(@top_level + 1)
+    or @is_own_head(level, address)
+    or any Watched.load(_, at) returned member { @is_own_head(level, at) and address == member + 4 }
+}
+
+spec fn Allocator.has_two_pages(self) -> Bool {
+  every Watched.load(_, at) returned page { at != journal_start(@top_level + 1) or page < 2 }
+}
+
+internal fn Allocator.nested_share(self, edit memory: Watched, level: Level, take block: Block) {
+  proved require memory.activity != 0, memory.journal == journal_start(level)
+
+  spec found = Activity { word: old memory.activity }
+  claim before Watched.load(_, address) {
+    not @has_two_pages() or @is_open_to_sharing(level, found, address)
+  }
+
+  claim before Watched.store(_, address, _) {
+    not @has_two_pages() or @is_open_to_sharing(level, found, address)
+  }
+
+  claim before Allocator.take_from_stock<Watched>(_, now) {
+    now.activity == found.entered_by(level).word
+  }
+
+  claim before Allocator.borrow<Watched>(_, _, call) {
+    call.level == level <= @top_level and call.interrupted == found
+  }
+
+  // It leaves once, after it has joined the roster.
+  claim before Roster.add<Watched>(_, _, _, _) { Allocator.leave<Watched> never called }
+  claim memory.activity == old memory.activity
+
+  _ = @share(edit memory, level, block)
+}
+
 internal fn Allocator.nested_settle(self, edit memory: Watched, level: Level) {
   proved require memory.activity != 0
 

@@ -1,7 +1,8 @@
 // Proofs about how a call uses the heap, the stocks and deferred frees, whatever its loads return.
 part of nestalloc
 
-import ./step_proof { Request, Unruly }
+import ./core/tally { Tally }
+import ./step_proof { Request, Unruly, make_call }
 
 // Whether the latest store to the activity word would tell a handler that it's nested.
 spec fn is_shown(level: Level) -> Bool {
@@ -21,13 +22,11 @@ internal fn Allocator.any_call(self, edit memory: Unruly, level: Level, take req
   // The call puts back the activity word that it found.
   claim after Allocator.enter<Unruly> returned call {
     last announce<Unruly>(_, now) returned _ and now == call.interrupted
+  } by {
+    cases request
   }
 
-  match take request {
-    :allocate(size) => _ = @allocate(edit memory, level, size)
-    :free(block) => @free(edit memory, level, block)
-    :settle => @settle(edit memory, level)
-  }
+  make_call(self, edit memory, level, request)
 }
 
 // The other claims are each about one way into the heap, a stock, the journals or the backlog. So
@@ -36,10 +35,19 @@ internal fn Allocator.any_route(self, edit memory: Unruly, level: Level, take re
   claim never uses Allocator.allocate_from_heap except [Allocator.find_block]
   claim never uses Stock.withdraw except [Allocator.find_block]
   claim never uses Heap.allocate except [Allocator.allocate_from_heap, Allocator.settle_batch]
-  claim never uses Heap.free except [Allocator.free, Allocator.settle_batch]
+  claim never uses Heap.free except [Allocator.give_back, Allocator.settle_batch]
   claim never uses Allocator.settle_batch except [Allocator.allocate_from_heap, Allocator.leave]
   claim never uses Stock.lend except [Allocator.borrow]
-  claim never uses Journal.add_free except [Allocator.free]
+  claim never uses Journal.add_free except [Allocator.give_back]
+  claim never uses Allocator.give_back except [
+    Allocator.free,
+    Allocator.release,
+    Allocator.take_back,
+  ]
+  claim never uses Allocator.find_block except [Allocator.allocate, Allocator.share]
+  claim never uses Roster.add except [Allocator.share]
+  claim never uses Roster.remove except [Allocator.free_bookkeeping, Allocator.settle_batch]
+  claim never uses Roster.clear
   claim never uses Journal.collect except [Allocator.settle_batch]
   claim never uses Backlog.add_frees except [Allocator.settle_batch]
   claim never uses Backlog.next_free except [Allocator.settle_batch]
@@ -61,6 +69,33 @@ internal fn Allocator.any_draw(self, edit memory: Unruly, level: Level, size: Si
   }
 
   _ = @allocate(edit memory, level, size)
+}
+
+// Sharing asks for its bookkeeping in the same way, once.
+internal fn Allocator.any_share(
+  self,
+  edit memory: Unruly,
+  level: Level,
+  take block: Block,
+) -> ShareResult {
+  claim before Stock.withdraw<Unruly>(stock) {
+    stock.plan.level == level and stock.plan.block_size >= bookkeeping_size(@top_level)
+  }
+
+  claim before Stock.lend<Unruly>(stock) {
+    stock.plan.level != level and stock.plan.block_size >= bookkeeping_size(@top_level)
+  }
+
+  claim Allocator.find_block<Unruly>.calls.size == 1
+  claim after Allocator.find_block<Unruly>(_, _, _, size) returned found {
+    size == bookkeeping_size(@top_level) and match result {
+      :shared(share) =>
+        found == share.bookkeeping and share.address == block.address and share.size == block.size
+      :refused(kept) => found is none and kept.address == block.address and kept.size == block.size
+    }
+  }
+
+  @share(edit memory, level, block)
 }
 
 // The activity word goes on showing the call while it uses the heap and the stocks.
@@ -149,4 +184,78 @@ internal fn Allocator.any_free(self, edit memory: Unruly, level: Level, take blo
   }
 
   @free(edit memory, level, block)
+}
+
+// A release frees the block and its bookkeeping, once each, if the tally says that it's the last.
+internal fn Allocator.any_release(self, edit memory: Unruly, level: Level, take share: Share) {
+  claim Tally.release<Unruly>.calls.size == 1
+  claim before Tally.release<Unruly>(tally, _, at) {
+    is_own_tally(@top_level, share, tally) and at == level and is_shown(level)
+  }
+
+  claim Allocator.give_back<Unruly>.calls.size
+    == if Tally.release<Unruly> returned true { 2 } else { 0 }
+  claim before Allocator.give_back<Unruly>(_, _, call, entry) {
+    is_shown(level)
+      and last Allocator.enter<Unruly> returned entered
+      and entered == call
+      and entry
+        == if Allocator.give_back<Unruly> called { books_entry(call, share) } else { share.address }
+  }
+
+  @release(edit memory, level, share)
+}
+
+// Taking back frees just the bookkeeping, and gives the block, if the tally says that it may.
+internal fn Allocator.any_take_back(
+  self,
+  edit memory: Unruly,
+  level: Level,
+  take share: Share,
+) -> TakeBackResult {
+  claim before Tally.is_only_share<Unruly>(tally, _, at) {
+    is_own_tally(@top_level, share, tally) and at == level and is_shown(level)
+  }
+
+  claim (result is :taken(_)) == (Tally.is_only_share<Unruly> returned true)
+  claim Allocator.give_back<Unruly>.calls.size == if result is :taken(_) { 1 } else { 0 }
+  claim before Allocator.give_back<Unruly>(_, _, call, entry) {
+    is_shown(level)
+      and last Allocator.enter<Unruly> returned entered
+      and entered == call
+      and entry == books_entry(call, share)
+  }
+
+  @take_back(edit memory, level, share)
+}
+
+spec fn is_own_tally(top_level: Level, share: Share, tally: Tally) -> Bool {
+  tally.address == share.bookkeeping + 20 and tally.top_level == top_level
+}
+
+spec fn books_entry(call: Call, share: Share) -> Int {
+  share.bookkeeping + if call.is_outermost() { 0 } else { 4 }
+}
+
+// What's given back goes to the heap or to the call's own journal, once, and never to both.
+internal fn Allocator.any_give_back(self, edit memory: Unruly, call: Call, entry: Address) {
+  claim Heap.free<Unruly>.calls.size == Int(call.is_outermost())
+  claim Journal.add_free<Unruly>.calls.size == Int(not call.is_outermost())
+  claim before Heap.free<Unruly>(_, _, block) { block == entry }
+  claim before Journal.add_free<Unruly>(journal, _, block) {
+    journal == journal_of(call.level) and block == entry
+  }
+
+  @give_back(edit memory, call, entry)
+}
+
+// Only the heap's owner takes bookkeeping off the roster, which it does before it frees it.
+internal fn Allocator.any_discard(self, edit memory: Unruly, call: Call, books: Bookkeeping) {
+  claim before Roster.remove<Unruly>(_, _, member) {
+    call.is_outermost() and member == books.address + 8
+  }
+
+  claim before Heap.free<Unruly>(_, _, _) { Roster.remove<Unruly> called }
+
+  @free_bookkeeping(edit memory, call, books)
 }

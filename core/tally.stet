@@ -9,6 +9,8 @@
 // with its level, and trusts a sum only if its signature is still there afterward. It needn't try
 // again, since that handler had a share, and the question passes to whoever releases the last one.
 
+part tally_proof
+
 import ./activity { Level }
 import ./memory { Address, Memory, Ram, word_size }
 
