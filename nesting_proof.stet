@@ -219,8 +219,9 @@ internal fn Allocator.nested_share(self, edit memory: Watched, level: Level, tak
     call.level == level <= @top_level and call.interrupted == found
   }
 
-  // It leaves once, after it has joined the roster.
-  claim before Roster.add<Watched>(_, _, _, _) { Allocator.leave<Watched> never called }
+  // It takes no step after it has left.
+  claim before Watched.load(_, _) { Allocator.leave<Watched> never called }
+  claim before Watched.store(_, _, _) { Allocator.leave<Watched> never called }
   claim memory.activity == old memory.activity
 
   _ = @share(edit memory, level, block)

@@ -19,12 +19,12 @@ internal fn Allocator.any_call(self, edit memory: Unruly, level: Level, take req
       and now == quiet.entered_by(level).reserving(stock.plan.level)
   }
 
-  // The call puts back the activity word that it found.
+  // The call ends by leaving, which `any_exit` shows to put back the activity word that it found.
   claim after Allocator.enter<Unruly> returned call {
-    last announce<Unruly>(_, now) returned _ and now == call.interrupted
-  } by {
-    cases request
+    last Allocator.leave<Unruly>(_, _, leaving) returned _ and leaving == call
   }
+
+  claim before announce<Unruly>(_, _) { Allocator.leave<Unruly> never called }
 
   make_call(self, edit memory, level, request)
 }
@@ -48,6 +48,9 @@ internal fn Allocator.any_route(self, edit memory: Unruly, level: Level, take re
   claim never uses Roster.add except [Allocator.share]
   claim never uses Roster.remove except [Allocator.free_bookkeeping, Allocator.settle_batch]
   claim never uses Roster.clear
+  claim never uses Tally.start except [Allocator.share]
+  claim never uses Tally.add except [Allocator.add_share]
+  claim never uses Tally.release except [Allocator.release]
   claim never uses Journal.collect except [Allocator.settle_batch]
   claim never uses Backlog.add_frees except [Allocator.settle_batch]
   claim never uses Backlog.next_free except [Allocator.settle_batch]
@@ -95,6 +98,10 @@ internal fn Allocator.any_share(
     }
   }
 
+  claim before Roster.add<Unruly>(_, _, at, _) {
+    at == level and Allocator.leave<Unruly> never called
+  }
+
   @share(edit memory, level, block)
 }
 
@@ -105,12 +112,14 @@ internal fn Allocator.any_search(self, edit memory: Unruly, call: Call, size: Si
   _ = @find_block(edit memory, call, size)
 }
 
-// A call that's leaving uses the heap only in a batch, and shows itself again before each.
+// A call that's leaving uses the heap only in a batch, and shows itself again before each. It ends
+// with the activity word as it found it.
 internal fn Allocator.any_exit(self, edit memory: Unruly, call: Call) {
   claim before Allocator.settle_batch<Unruly>(_, _, owner) {
     is_shown(call.level) and owner == call
   }
 
+  claim last announce<Unruly>(_, now) returned _ and now == call.interrupted
   claim never uses Heap.allocate except [Allocator.settle_batch]
   claim never uses Heap.free except [Allocator.settle_batch]
 
@@ -186,6 +195,18 @@ internal fn Allocator.any_free(self, edit memory: Unruly, level: Level, take blo
   @free(edit memory, level, block)
 }
 
+// A new share is counted once, in the tally of its own block.
+internal fn Allocator.any_addition(self, edit memory: Unruly, level: Level, share: Share) -> Share {
+  claim Tally.add<Unruly>.calls.size == 1
+  claim before Tally.add<Unruly>(tally, _, at) {
+    is_own_tally(@top_level, share, tally) and at == level and is_shown(level)
+  }
+
+  claim identical(result, share)
+
+  @add_share(edit memory, level, share)
+}
+
 // A release frees the block and its bookkeeping, once each, if the tally says that it's the last.
 internal fn Allocator.any_release(self, edit memory: Unruly, level: Level, take share: Share) {
   claim Tally.release<Unruly>.calls.size == 1
@@ -224,6 +245,11 @@ internal fn Allocator.any_take_back(
       and last Allocator.enter<Unruly> returned entered
       and entered == call
       and entry == books_entry(call, share)
+  }
+
+  claim match result {
+    :taken(block) => block.address == share.address and block.size == share.size
+    :refused(kept) => identical(kept, share)
   }
 
   @take_back(edit memory, level, share)

@@ -62,7 +62,7 @@ pub fn handler_calls(
   claim if memory.answers.first() != 0 {
     memory.taken <= bounds_of(allocator, level, request).nested
   } by {
-    cases request
+    cases request  // With all seven at once, only the longer search finds the proof.
   }
 
   claim memory.taken <= bounds_of(allocator, level, request).outermost
