@@ -44,16 +44,63 @@ fn main() {
 |-|-|
 | `allocate(size)` | Returns a `Block`, aligned to 8 bytes, or none. |
 | `free(take block)` | Always succeeds. A `Block` can't be copied, so a double free doesn't compile. |
+| `share(take block)` | Returns `:shared(share)`, or `:refused(block)` if there's no block for the bookkeeping. |
+| `add_share(share)` | Returns another `Share`. It always succeeds, and takes no memory. |
+| `release(take share)` | Always succeeds. The last release frees the block and its bookkeeping. |
+| `take_back(take share)` | Returns `:taken(block)`, or `:refused(share)` while another share is held. |
 | `settle()` | Does what handlers have left undone. Call it from an idle loop. |
 | `schedule(Interrupt { step, level })` | Raises an interrupt just before that memory step. |
 | `interrupt(level)` | Raises one now. |
-| `census()` | Lists the blocks that are held, and counts the stocks, deferred frees, free bytes and the largest free block. No call may be under way. |
-| `allocator.step_bounds(level)` | Gives the most steps that one call by a handler can take. |
-| `longest[level]` | Gives the most that one has taken. |
+| `census()` | Lists the blocks that are held, and apart from them those that are shared, with their numbers of shares. It also counts the stocks, deferred frees, free bytes and the largest free block. No call may be under way. |
+| `allocator.step_bounds(level)` | Gives the most steps that a handler can take to allocate, free or settle. |
+| `allocator.sharing_bounds(level)` | Gives the same for each of the four calls on shares. |
+| `longest[level]` | Gives the most that any one call has taken. |
 
-Without the driver, make an `Allocator(edit memory, config)`, and call `allocator.allocate(edit memory, level, size)`. The memory is a `Ram`, or any type of yours that is a `Memory`.
+Without the driver, make an `Allocator(edit memory, config)`, and call `allocator.allocate(edit memory, level, size)` and the like. The memory is a `Ram`, or any type of yours that is a `Memory`.
 
-demo/main.stet is a router with three handlers. It traces one interrupted call, and then runs a storm. bench/main.stet times the heap. Build either as in `stet build demo/main.stet -o tmp/demo`.
+demo/main.stet is a router with three handlers. It traces one interrupted call, floods a broadcast frame, and then runs a storm. bench/main.stet times the heap. Build either as in `stet build demo/main.stet -o tmp/demo`.
+
+## Sharing a block
+A block can have many holders, at any levels, with nothing copied. This program sends one frame out of five ports, and takes it back to rewrite once they have all finished.
+
+```stet
+import my/nestalloc { Config, Share, bytes_of, shared_bytes }
+import my/nestalloc/driver { Firmware, Processor }
+
+type Ports { sending: List<Share> = [], bytes_sent: Int = 0 }
+
+Ports is Firmware {
+  // allow(may-not-terminate): Only a higher level can cut into a handler.
+  fn handle_interrupt(edit cpu: Processor<Ports>) {
+    share = cpu.firmware.sending.pop() else return
+    cpu.firmware.bytes_sent += shared_bytes(cpu.ram, share).size
+    cpu.release(take share)
+  }
+}
+
+fn main() {
+  var cpu = Processor.new(64 * 1024, Config { top_level: 1 }, Ports {})
+  frame = cpu.allocate(1500) else panic("the heap has room")
+  bytes_of(edit cpu.ram, frame).fill(0x55)
+
+  :shared(kept) = cpu.share(take frame) else panic("the heap has room for the bookkeeping")
+  for _ in 0..5 {
+    share = cpu.add_share(kept)
+    cpu.firmware.sending.push(take share)
+  }
+
+  for _ in 0..5 { cpu.interrupt(1) }
+
+  :taken(block) = cpu.take_back(take kept) else panic("every port has finished")
+  bytes_of(edit cpu.ram, block)[0] = 0xff
+  cpu.free(take block)
+  Console.print("{cpu.firmware.bytes_sent} bytes were sent from one buffer")
+}
+```
+
+- A `Share` can be read, with `shared_bytes`. A program that copies one, releases it twice or writes through it doesn't compile.
+- Sharing takes one block of `bookkeeping_size(top_level)` bytes, which is 24 plus 4 for each level. A nested handler can only get that from a stock, so plan one for each level that shares: `StockPlan { level, block_size: bookkeeping_size(top_level), capacity: 8 }`.
+- To add to a share that's kept in the firmware, take it out for the call. The compiler insists, since a handler that cut in could release it.
 
 ## How it works
 A *step* is the load or store of one 32-bit word. The allocator has no other changing state, and uses no atomic instruction.
@@ -61,15 +108,21 @@ A *step* is the load or store of one 32-bit word. The allocator has no other cha
 - **A nested call takes from its level's stock** (core/stock.stet). If that's empty, it borrows from a level above or below that is idle and stays above its minimum (core/ends.stet).
 - **It leaves frees and refill requests in its level's journal,** which can't fill up (core/journal.stet).
 - **The outermost call settles the journals on its way out** (settling.stet). Ordinary code settles everything. A handler settles one `batch`, and leaves any more to the next outermost call.
+- **Each level counts the shares that it adds and releases** in a word of its own, and a release that finds their sum at 0 frees the block (core/tally.stet). The census finds shared blocks through a roster (core/roster.stet).
 
-| A handler's call | The most steps that it takes |
-|-|-|
-| Nested | 9, plus 2 for each of its level's stocks and 7 for each other stock |
-| Outermost | That, plus 32 + 13 × levels + 6 × stocks + 63 × `batch` |
+These are the most steps that a handler's call takes. *Drawing* is 2 for each of its level's stocks and 7 for each other stock. *Settling* is 13 × levels + 6 × stocks + 69 × `batch`.
+
+| The call | Nested | Outermost |
+|-|-|-|
+| `allocate`, `free` or `settle` | 9 + drawing | 41 + drawing + settling |
+| `share` | 17 + levels + drawing | 49 + levels + drawing + settling |
+| `add_share` | 6 | 14 + settling |
+| `release` | 20 + levels | 82 + levels + settling |
+| `take_back` | 11 + levels | 49 + levels + settling |
 
 A call by ordinary code has no such bound. It returns only when nothing is left to settle, so a fast enough stream of interrupts keeps it there.
 
-Sets and addresses each fit in a word, so there can be 16 levels, 32 stocks of up to 255 blocks, and just under 4 GiB of memory.
+Sets and addresses each fit in a word, so there can be 16 levels, 32 stocks of up to 255 blocks, just under 4 GiB of memory, and just under 2³² shares of a block at once.
 
 ## What's proved
 Each proof is about the real loads and stores of one part, and assumes what it says of the others. **That the parts together keep the rules is only tested.**
@@ -77,26 +130,30 @@ Each proof is about the real loads and stores of one part, and assumes what it s
 | Part | What's proved | What that assumes |
 |-|-|-|
 | The heap (core/heap_proof.stet) | No byte is in two blocks. A block is aligned and large enough, and stays held until it's freed. No step touches another block that's held, or panics. A request is refused only if no free block is a sixteenth plus 16 bytes larger. | One call is in the heap at a time, and frees only a block that's held. Others write only below the heap or in held blocks. |
-| A nested call (nesting_proof.stet) | It touches only the activity and unsettled words, its own journal, the block that it frees, its own stocks, and those of a level that it found idle and has reserved. So it never touches the heap's lists. It shows in the activity word while it works, and puts that word back. | The handlers that cut in put the activity word back too, and leave its journal open at one of its pages. Other loads may return anything. |
+| A nested call (nesting_proof.stet) | It touches only the activity and unsettled words, its own journal, the block that it frees, its own stocks, and those of a level that it found idle and has reserved. A call on a share also touches that block's bookkeeping. `share` touches the bookkeeping that it gets, the roster's open page number, and the front of its own level's list there. So it never touches the heap's lists. It shows in the activity word while it works, and puts that word back. | The handlers that cut in put the activity word back too, and leave its journal and the roster open at one of their pages. Other loads may return anything. |
 | The outermost call (owner_proof.stet) | It shows in the activity word while it allocates, frees or settles, so a handler that cuts in is nested. It reserves a stock while it adds a block, and puts the word back when it leaves. | Its work on the heap and the journals doesn't stray into the activity word. |
-| A deferred free (owner_proof.stet, core/journal_proof.stet, core/backlog_proof.stet) | It's passed on exactly once at each stage: into its level's journal, from there to the backlog, and from there to the heap. Collecting a journal takes every entry that was there, and loses or repeats none, however many its level adds before each step. | A block isn't freed again or written in while it waits. Nothing else touches a journal in the middle of an entry, and only the heap's owner touches the backlog. |
+| A deferred free (owner_proof.stet, core/journal_proof.stet, core/backlog_proof.stet) | It's passed on exactly once at each stage: into its level's journal, from there to the backlog, and from there to the heap. Collecting a journal takes every entry that was there, and loses or repeats none, however many its level adds before each step. | A block isn't freed again while it waits, and its link isn't written. Nothing else touches a journal in the middle of an entry, and only the heap's owner touches the backlog. |
 | A stock (core/stock_proof.stet) | However many blocks its level takes before each step, a loan or a refill gives no block twice and loses none. A block is lent exactly when the lender stays above its minimum, and the lender can take all the others. | There's one borrower or refill at a time, a refill is only of a stock that's short, and neither cuts into a withdrawal. |
+| The count of shares (core/tally_proof.stet) | Whatever handlers add, release or take back before each step, the count stays right. A release is told that it's the last exactly when its own step took the count to 0. A share is called the only one only if no other is held, and always if there was no other when the call began. | The count was right when the call began, and is under 2³². The handlers that cut in each hold a share, and leave the count as these calls are proved to. |
+| Sharing (owner_proof.stet) | A release frees the block and its bookkeeping, once each, if it's told that it's the last, and otherwise neither. A take-back frees just the bookkeeping, and only for the only share. `share` is refused exactly when its request for bookkeeping is. What each call hands back has the block's address and size. Only the heap's owner takes bookkeeping off the roster, before it frees it. | Nothing. |
 | Every call (owner_proof.stet) | It takes directly only from its own level's stocks, and from another's only by a loan. Either way, the stock's `block_size` is enough for the request. It has no way to allocate, free or collect a journal but those in the rows above. | Nothing. |
-| Steps (step_proof.stet) | A handler's call that returns has kept within `step_bounds`, whatever its loads returned, and so whatever interrupted it. | Nothing. |
+| Steps (step_proof.stet) | A handler's call that returns has kept within `step_bounds` or `sharing_bounds`, whatever its loads returned, and so whatever interrupted it. | Nothing. |
 
-The heap's proof is written in copies of five of its functions, which are proved to do just what the originals do. So an edit to `new`, `allocate`, `free`, `find` or `resize` in core/heap.stet has to be made in core/heap_proof.stet too. Use `stet prove --thorough`, and commit proofs/found/.
+The heap's proof is written in copies of five of its functions, which are proved to do just what the originals do. So an edit to `new`, `allocate`, `free`, `find` or `resize` in core/heap.stet has to be made in core/heap_proof.stet too. The same goes for `release`, `is_only_share` and `undisturbed_sum` in core/tally.stet, and core/tally_proof.stet. Use `stet prove --thorough`, and commit proofs/found/.
 
 ## What's only tested
-No proof says that the outermost call gets round to every journal and to every waiting free, or that a stock is ever refilled. Nor does one say that a call tries every lender, that a stock's blocks are as large as its plan says, or that a whole call never panics. That `step_bounds` gives the numbers in the table of steps is only tested too.
+No proof says that the outermost call gets round to every journal and to every waiting free, or that a stock is ever refilled. Nor does one say that a call tries every lender, that a stock's blocks are as large as its plan says, or that a whole call never panics. That the bounds are the numbers in the table of steps is only tested too. So is that a count starts at one share, that the roster's lists stay whole, and that the census is right.
 
 tests/rig.stet watches every step of the whole allocator, and checks that:
-- blocks never overlap, and the allocator never touches one that's held;
+- blocks never overlap, and the allocator never touches one that's held or has a share held;
 - a handler never uses the heap, another level's journal or a level's stock in the middle of a call's work on them, which the rig judges without the activity word;
 - a loan leaves the lender above its minimum, and a call isn't refused what its own stock or an idle level had, unless a refill came during the call;
 - after each call by ordinary code, every deferred free has been applied exactly once, and every stock is full unless the heap would refuse it a block;
+- the census has just the blocks and shares that the rig counted, so no bookkeeping is lost;
+- a block is taken back only by its last holder, and always if the other releases had returned;
 - an outermost handler that isn't interrupted does a whole batch of that work.
 
-It's run on six small systems with two interrupts at every step and level, and with three of rising level. slow/three_interrupts.stet tries three at any levels. Generated systems, long random storms and nearly full heaps go beyond those. Plain tests show that the highest level is refilled first.
+It's run on ten small systems with two interrupts at every step and level, and with three of rising level. slow/three_interrupts.stet tries three at any levels. Generated systems, long random storms, storms of sharing and nearly full heaps go beyond those. Plain tests show that the highest level is refilled first, and that a block can have a million shares. test/misuse.sh shows that a misused share doesn't compile.
 
 ## What's checked at run time
-A call panics if its level is above `top_level`, or isn't above every call that's under way. Giving a block to an allocator that it didn't come from isn't reliably caught, and can leave two holders with the same bytes.
+A call panics if its level is above `top_level`, or isn't above every call that's under way. Giving a block or a share to an allocator that it didn't come from isn't reliably caught, and can leave two holders with the same bytes.
