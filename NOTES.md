@@ -1,17 +1,19 @@
 # Notes
 
 ## Open questions
-- **May the allocator's own words grow for sharing?** "A block that's never shared takes no more memory than today" is taken to be about each block, and no block has grown. But the census has to find the shared ones, which takes 8 bytes for each level plus 4, once, whether or not anything is shared. So a memory that only just held its stocks may now be too small.
+- **May a handler's call return before its block is wiped?** The ticket has a block of any size wiped "when it's given back", at any level, but a handler that wiped it all would have no bound apart from the block's size (rule 2). So it's taken that it may: the wipe is deferred with the free, a handler does one batch of it, and rules 9 and 10 say when it has to be done. Until then, the bytes are still in memory and their room can't be used.
 
 ## Rules that must always hold
 1. No byte belongs to two blocks at once, and the allocator never writes in a block that somebody holds, wherever the interrupts land.
-2. A handler never waits for the code that it interrupted. Each of its calls, including those that share, add a share, release or take back, ends within a number of memory steps that is known in advance.
+2. A handler never waits for the code that it interrupted. Each of its calls, including those that share, add a share, release or take back, ends within a number of memory steps that is known in advance, from the configuration alone.
 3. A handler never touches a half-updated list. Only the outermost call works on the main heap.
 4. A level lends a block only while it's idle, and only if its stock stays above its minimum.
 5. Every deferred free is applied exactly once, so no block is lost or freed twice.
 6. A stock that was drawn on is filled again, as soon as the journals are settled and the heap has room.
 7. While any share of a block is held, its bytes don't change and go to nobody else, wherever the interrupts land.
 8. Once its last share is released, a block and its bookkeeping are each freed exactly once.
+9. With wiping on, no block is handed out, from the heap, a stock or a loan, with bytes in it that an earlier holder wrote, wherever the interrupts land.
+10. With wiping on, when a call by ordinary code returns, the bytes of every block that was given back before it began, or by it, are gone from memory.
 
 ## Other rules that a user would notice
 - An outermost call tries the heap, then its own stocks, and then a loan. Ordinary code may have stocks and may borrow, like any level.
@@ -23,7 +25,8 @@
 - Stocks are refilled to capacity, highest level first. A refill that the heap has no room for is tried again whenever the heap changes.
 - A loan leaves the lender at least its minimum plus one. The minimum only limits loans, so a stock's own level can empty it.
 - The heap may refuse a request that its largest free block would only just hold, but not if that block is a sixteenth plus 16 bytes larger. It looks only at the first hole of about the right size, so a stock of 1,514-byte blocks can stay empty while a hole of just that size lies behind one of 1,500. Giving all packets one size avoids that.
-- A request for 0 bytes gets a block of its own. A new block's bytes aren't cleared.
+- A request for 0 bytes gets a block of its own. A new block isn't promised to be all zeros, even with wiping on.
+- The allocator's own words may grow from one version to the next, by a small amount that the configuration fixes. So a memory that only just held its stocks may become too small.
 - A block or a share has to go back to the allocator that it came from. Giving it to another isn't reliably caught.
 - In the driver, an interrupt waits while its own level or a higher one is running. Two that wait at one level are both handled.
 
@@ -34,3 +37,11 @@
 - When a call by ordinary code returns, every block whose last share has gone is free, and the stocks that were waiting for that room are refilled.
 - A share that's dropped without a release counts as held for ever, as a dropped block does.
 - A block can have 4,294,967,295 shares at once, which isn't checked. There's no limit on how many come and go.
+
+### Wiping
+- Wiping is off unless the configuration turns it on.
+- A free or a last release wipes every byte that the holder could write, which is the size that it asked for. They become zeros, except where the allocator keeps words of its own. Sharing, taking back and any other release wipe nothing of the block.
+- A block takes no more memory than with wiping off.
+- Every free of a block is deferred, even the outermost call's own, which waits behind the earlier ones. The census counts it as deferred until the block is all wiped.
+- Each 256 bytes of a block, or part of that, count as one free toward a batch. Bookkeeping holds nothing that a holder wrote, so it isn't wiped, and is freed as with wiping off.
+- What was in the memory before the allocator was made isn't wiped.
