@@ -54,6 +54,7 @@ internal fn Allocator.any_route(self, edit memory: Unruly, level: Level, take re
   claim never uses Journal.collect except [Allocator.settle_batch]
   claim never uses Backlog.add_frees except [Allocator.settle_batch]
   claim never uses Backlog.next_free except [Allocator.settle_batch]
+  claim never uses Backlog.remove except [Allocator.settle_batch]
   claim never uses Journal.clear
   claim never uses Backlog.clear
   claim never uses Stock.clear
@@ -147,16 +148,22 @@ internal fn Allocator.any_batch(self, edit memory: Unruly, call: Call) {
   claim Backlog.add_frees<Unruly>.calls.size
     == Journal.collect<Unruly>.calls.count(each => each.result is some(some(_)))
 
-  // The block of each entry in the backlog is freed in the heap, once, and nothing else is.
-  claim after Backlog.next_free<Unruly> returned some(next) {
+  // Only the entry at the front of the backlog is removed from it.
+  claim before Backlog.remove<Unruly>(_, _, entry) {
+    last Backlog.next_free<Unruly> returned some(next) and next == entry
+  }
+
+  // The block of each entry that's removed is freed in the heap, once, and nothing else is.
+  claim after Backlog.remove<Unruly>(_, _, next) returned _ {
     Heap.free<Unruly>(block: block_of(next)) called
   }
 
   claim before Heap.free<Unruly>(_, _, block) {
-    last Backlog.next_free<Unruly> returned some(next) and block_of(next) == block
+    last Backlog.remove<Unruly>(_, _, next) returned _ and block_of(next) == block
   }
 
-  claim Heap.free<Unruly>.calls.size
+  claim Heap.free<Unruly>.calls.size == Backlog.remove<Unruly>.calls.size
+  claim Backlog.remove<Unruly>.calls.size
     == Backlog.next_free<Unruly>.calls.count(each => each.result is some(some(_)))
 
   // Bookkeeping leaves the roster before it's freed, and nothing else does.

@@ -52,6 +52,7 @@ fn Allocator.apply_frees(self, edit memory: any Memory) {
 
   for _ in 0..@batch {
     entry = pending.next_free(edit memory) else return
+    pending.remove(edit memory, entry)
     if bookkeeping.of_entry(entry) is some(books) {
       roster_of(@top_level).remove(edit memory, books.member())
     }

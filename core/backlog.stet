@@ -36,11 +36,15 @@ pub fn Backlog.has_frees(self, edit memory: any Memory) -> Bool {
   memory.load(@address + first_field) != no_block
 }
 
+// The block that has waited longest. It stays here until it's removed.
 pub fn Backlog.next_free(self, edit memory: any Memory) -> Address? {
   block = memory.load(@address + first_field)
-  if block == no_block { return none }
+  if block == no_block { none } else { block }
+}
+
+// Removes the block that `next_free` gave.
+pub fn Backlog.remove(self, edit memory: any Memory, block: Address) {
   memory.store(@address + first_field, memory.load(block))
-  block
 }
 
 // The stocks that have asked for a refill, and haven't had all of it.

@@ -46,12 +46,22 @@ pub fn Backlog.proved_add(
 pub fn Backlog.proved_next(self, edit memory: Fenced, waiting: [Address]) -> Address? {
   proved require @holds(memory, waiting)
 
-  // It gives the block that has waited longest, which then isn't waiting.
+  // It gives the block that has waited longest, and changes nothing.
   claim result == waiting.first()
-  claim @holds(memory, waiting[min(1, waiting.size)..])
+  claim identical(memory, old memory)
   claim never panics
 
   @next_free(edit memory)
+}
+
+pub fn Backlog.proved_remove(self, edit memory: Fenced, waiting: [Address], block: Address) {
+  proved require @holds(memory, waiting), waiting.first() == block
+
+  // That block then isn't waiting, and all the others are.
+  claim @holds(memory, waiting[1..])
+  claim never panics
+
+  @remove(edit memory, block)
 }
 
 // Keeping the refills, or asking whether any free is waiting, leaves the frees alone.

@@ -33,7 +33,10 @@ Interrupted is Memory {
 
 fn collect_and_drain(edit memory: any Memory, edit applied: List<Address>) {
   if journal.collect(edit memory) is some(found) { waiting.add_frees(edit memory, found.frees) }
-  while waiting.next_free(edit memory) is some(block) { applied.push(block) }
+  while waiting.next_free(edit memory) is some(block) {
+    waiting.remove(edit memory, block)
+    applied.push(block)
+  }
 }
 
 test "each free comes out once, wherever it cuts into the collecting" {
