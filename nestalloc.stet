@@ -17,6 +17,7 @@ import ./core/journal { Journal, StockSet, journal_size, max_stocks }
 import ./core/memory as words { word_size }
 import ./core/roster { Roster }
 import ./core/stock as stocks { Stock }
+import ./core/wiping
 
 pub type Address = words.Address
 pub type Level = activity.Level
@@ -32,6 +33,9 @@ pub data Config {
   // How many deferred frees a handler applies, and how many blocks it puts in stocks, before it
   // leaves the rest to a later call.
   batch: Batch = 8,
+  // Whether a block is wiped when it's given back. Each 256 bytes of it then count as one free
+  // toward a batch.
+  wipe: Bool = false,
 }
 
 pub type Batch = u16 where it >= 1
@@ -67,6 +71,7 @@ pub fn bytes_of(ram: Ram, block: Block) -> edit [u8] {
 pub type Allocator {
   pub readonly top_level: Level,
   batch: Batch,
+  wipe: Bool,
   // In order of level, and then of block size.
   stocks: List<Stock>,
   heap: Heap,
@@ -90,7 +95,7 @@ fn roster_of(top_level: Level) -> Roster {
 // Takes over the whole of the memory, and fills the stocks. No handler may call the allocator until
 // this has returned.
 pub fn Allocator.new(edit memory: any Memory, config: Config) -> Allocator fails BadConfig {
-  Config { top_level, batch, .. } = config
+  Config { top_level, batch, wipe, .. } = config
   if config.stocks.size > max_stocks { fail :too_many_stocks }
 
   var placed = List<Stock>(), next = roster_of(top_level).end()
@@ -118,7 +123,7 @@ pub fn Allocator.new(edit memory: any Memory, config: Config) -> Allocator fails
     }
   }
 
-  Allocator { top_level, batch, stocks: placed, heap: main_heap }
+  Allocator { top_level, batch, wipe, stocks: placed, heap: main_heap }
 }
 
 // Returns a block of `size` bytes whose address is a multiple of 8, or none if there's none to be
@@ -133,7 +138,7 @@ pub fn Allocator.allocate(self, edit memory: any Memory, level: Level, size: Siz
 // Gives a block back, which always succeeds. Any level may free any level's block.
 pub fn Allocator.free(self, edit memory: any Memory, level: Level, take block: Block) {
   call = @enter(edit memory, level)
-  @give_back(edit memory, call, block.address)
+  @free_block(edit memory, call, block.address, block.size)
   @leave(edit memory, call)
 }
 
@@ -152,7 +157,7 @@ pub fn Allocator.step_bounds(self, level: Level) -> StepBounds {
   require level > 0
 
   own = own_stocks(@stocks, level)
-  nested = 9 + 2 * own + 7 * (@stocks.size - own)
+  nested = 9 + 2 * own + 7 * (@stocks.size - own) + Int(@wipe)
   StepBounds { nested, outermost: nested + 27 + @batch_steps() }
 }
 
@@ -182,14 +187,29 @@ fn Allocator.find_block(self, edit memory: any Memory, call: Call, size: Size) -
   found
 }
 
+// Frees a block that had a holder. A wipe may be longer than any handler can spend, so it's always
+// left to the batches. Ordinary code then refills the stocks as it goes, too.
+fn Allocator.free_block(self, edit memory: any Memory, call: Call, block: Address, size: u32) {
+  if @wipe {
+    wiping.begin(edit memory, block, size)
+    defer_free(edit memory, call.level, block)
+  } else {
+    @give_back(edit memory, call, block)
+  }
+}
+
 fn Allocator.give_back(self, edit memory: any Memory, call: Call, block: Address) {
   if call.is_outermost() {
     @heap.free(edit memory, block)
     retry_refills(edit memory)
   } else {
-    journal_of(call.level).add_free(edit memory, block)
-    memory.store(unsettled_word, 1)
+    defer_free(edit memory, call.level, block)
   }
+}
+
+fn defer_free(edit memory: any Memory, level: Level, block: Address) {
+  journal_of(level).add_free(edit memory, block)
+  memory.store(unsettled_word, 1)
 }
 
 fn Allocator.allocate_from_heap(self, edit memory: any Memory, call: Call, size: Size) -> Address? {

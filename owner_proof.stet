@@ -38,12 +38,10 @@ internal fn Allocator.any_route(self, edit memory: Unruly, level: Level, take re
   claim never uses Heap.free except [Allocator.give_back, Allocator.settle_batch]
   claim never uses Allocator.settle_batch except [Allocator.allocate_from_heap, Allocator.leave]
   claim never uses Stock.lend except [Allocator.borrow]
-  claim never uses Journal.add_free except [Allocator.give_back]
-  claim never uses Allocator.give_back except [
-    Allocator.free,
-    Allocator.release,
-    Allocator.take_back,
-  ]
+  claim never uses Journal.add_free except [Allocator.free_block, Allocator.give_back]
+  claim never uses Allocator.give_back except [Allocator.free_block, Allocator.free_bookkeeping]
+  claim never uses Allocator.free_block except [Allocator.free, Allocator.release]
+  claim never uses Allocator.free_bookkeeping except [Allocator.release, Allocator.take_back]
   claim never uses Allocator.find_block except [Allocator.allocate, Allocator.share]
   claim never uses Roster.add except [Allocator.share]
   claim never uses Roster.remove except [Allocator.free_bookkeeping, Allocator.settle_batch]

@@ -48,10 +48,15 @@ fn Allocator.settle_batch(self, edit memory: any Memory, call: Call) {
 }
 
 fn Allocator.apply_frees(self, edit memory: any Memory) {
-  claim memory.steps() - old memory.steps() <= 37 * Int(@batch)
+  claim memory.steps() - old memory.steps() <= 37 * Int(@batch) + @wiping_steps()
 
   for _ in 0..@batch {
     entry = pending.next_free(edit memory) else return
+
+    // A block stays at the front until it's all wiped. No holder has written in bookkeeping.
+    needs_wiping = @wipe and bookkeeping.of_entry(entry) is none
+    if needs_wiping and not wiping.wipe_slice(edit memory, entry) { continue }
+
     pending.remove(edit memory, entry)
     if bookkeeping.of_entry(entry) is some(books) {
       roster_of(@top_level).remove(edit memory, books.member())
@@ -110,5 +115,10 @@ fn Allocator.add_blocks(
 // The most steps that settle_batch takes. It's 13 to collect a journal, 6 to find that a stock
 // can't be refilled, 37 to apply a free, and 32 to put a block in a stock.
 fn Allocator.batch_steps(self) -> Int {
-  5 + 13 * (@top_level + 1) + 6 * @stocks.size + (37 + 32) * Int(@batch)
+  5 + 13 * (@top_level + 1) + 6 * @stocks.size + (37 + 32) * Int(@batch) + @wiping_steps()
+}
+
+// The most steps that a batch spends on wiping, at 66 for a slice.
+fn Allocator.wiping_steps(self) -> Int {
+  if @wipe { 66 * Int(@batch) } else { 0 }
 }

@@ -55,7 +55,7 @@ pub fn Allocator.add_share(self, edit memory: any Memory, level: Level, share: S
 pub fn Allocator.release(self, edit memory: any Memory, level: Level, take share: Share) {
   call = @enter(edit memory, level)
   if share.books().tally(@top_level).release(edit memory, level) {
-    @give_back(edit memory, call, share.address)
+    @free_block(edit memory, call, share.address, share.size)
     @free_bookkeeping(edit memory, call, share.books())
   }
 
@@ -96,7 +96,10 @@ pub fn Allocator.sharing_bounds(self, level: Level) -> SharingBounds {
       outermost: allocating.outermost + 8 + levels,
     },
     add_share: StepBounds { nested: 6, outermost: 9 + @batch_steps() },
-    release: StepBounds { nested: 20 + levels, outermost: 77 + levels + @batch_steps() },
+    release: StepBounds {
+      nested: 20 + levels + Int(@wipe),
+      outermost: 77 + levels + @batch_steps(),
+    },
     take_back: StepBounds { nested: 11 + levels, outermost: 44 + levels + @batch_steps() },
   }
 }

@@ -1,0 +1,148 @@
+// Stories of wiping on the driver, as a user of the package would write them.
+import nestalloc { Block, Config, Share, StockPlan, bytes_of, is_in_use, shared_bytes }
+import nestalloc/driver { Firmware, Interrupt, Processor, for_each_schedule }
+
+// What a handler does.
+type Job = receive | free | release
+
+type Ports {
+  job: Job,
+  blocks: List<Block> = [],
+  shares: List<Share> = [],
+  // For each handler that ran, whether it was nested.
+  was_nested: List<Bool> = [],
+}
+
+Ports is Firmware {
+  fn handle_interrupt(edit cpu: Processor<Ports>) {
+    cpu.firmware.was_nested.push(is_in_use(cpu.ram))
+    match cpu.firmware.job {
+      :receive => {
+        block = cpu.allocate(1500) else panic("there's a block for the handler")
+        expect not bytes_of(cpu.ram, block).has(mark)
+        cpu.firmware.blocks.push(take block)
+      }
+      :free => cpu.free(cpu.firmware.blocks.remove(0))
+      :release => cpu.release(cpu.firmware.shares.remove(0))
+    }
+  }
+}
+
+const mark: u8 = 0xa5
+const wiping = Config { top_level: 2, wipe: true }
+const stocked = Config { ..wiping, stocks: [StockPlan { level: 1, block_size: 1536, capacity: 1 }] }
+
+fn start(config: Config = wiping, job: Job = :receive) -> Processor<Ports> {
+  Processor.new(32 * 1024, config, Ports { job })
+}
+
+fn filled(edit cpu: Processor<Ports>, size: Size, byte: u8 = mark) -> Block {
+  block = cpu.allocate(size) else panic("the heap has room")
+  bytes_of(edit cpu.ram, block).fill(byte)
+  block
+}
+
+fn marked_share(edit cpu: Processor<Ports>, size: Size) -> Share {
+  block = filled(edit cpu, size)
+  :shared(share) = cpu.share(take block) else panic("the heap has room for the bookkeeping")
+  share
+}
+
+// How many bytes of the whole memory are marked.
+fn traces(cpu: Processor<Ports>) -> Size { cpu.ram.bytes.count(byte => byte == mark) }
+
+// Runs `call`, and has the level 1 handler cut in just after its first store.
+fn cut_into(edit cpu: Processor<Ports>, call: fn(edit Processor<Ports>)) {
+  cpu.schedule(Interrupt { step: cpu.steps + 2, level: 1 })
+  call(edit cpu)
+  expect cpu.firmware.was_nested.last() == true
+}
+
+test "a freed block leaves no trace" {
+  var cpu = start()
+  before = cpu.census()
+  cpu.free(filled(edit cpu, each(1500, 0, 1, 13, 20_000)))
+  expect traces(cpu) == 0 and cpu.census() == before
+}
+
+test "wiping is off unless the configuration turns it on" {
+  var cpu = start(Config { top_level: 2 })
+  cpu.free(filled(edit cpu, 1500))
+  expect traces(cpu) == 1496
+}
+
+test "a wipe leaves the neighbors all their bytes" {
+  var cpu = start()
+  first = filled(edit cpu, 13, 0x11)
+  second = filled(edit cpu, 13)
+  third = filled(edit cpu, 13, 0x22)
+  cpu.free(take second)
+  expect traces(cpu) == 0
+  expect bytes_of(cpu.ram, first) == List.filled(13, u8(0x11))
+  expect bytes_of(cpu.ram, third) == List.filled(13, u8(0x22))
+}
+
+test "only the last release wipes a shared block" {
+  var cpu = start()
+  first = marked_share(edit cpu, 1500)
+  second = cpu.add_share(first)
+  third = cpu.add_share(first)
+  cpu.release(take first)
+  cpu.release(take second)
+  expect shared_bytes(cpu.ram, third) == List.filled(1500, mark)
+  cpu.release(take third)
+  expect traces(cpu) == 0
+}
+
+test "a block that's taken back keeps its bytes until it's freed" {
+  var cpu = start()
+  share = marked_share(edit cpu, 1500)
+  :taken(block) = cpu.take_back(take share) else panic("there's no other share")
+  expect bytes_of(cpu.ram, block) == List.filled(1500, mark)
+  cpu.free(take block)
+  expect traces(cpu) == 0
+}
+
+test "a stock is refilled with wiped blocks" {
+  var cpu = start(stocked)
+  cpu.free(filled(edit cpu, 1536))
+  for _ in 0..2 { cut_into(edit cpu, (edit inner) => inner.settle()) }
+  expect cpu.firmware.blocks.size == 2 and traces(cpu) == 0
+}
+
+test "a handler gets a clean block, wherever it lands in a free" {
+  runs = for_each_schedule([1], schedule => {
+    var cpu = start(stocked)
+    block = filled(edit cpu, 1536)
+    first_step = cpu.steps
+    for planned in schedule {
+      cpu.schedule(Interrupt { ..planned, step: first_step + planned.step })
+    }
+
+    cpu.free(take block)
+    expect cpu.firmware.blocks.size == schedule.size and traces(cpu) == 0
+    cpu.steps - first_step
+  })
+
+  expect runs > 1536 / 4
+}
+
+fn fill_heap(edit cpu: Processor<Ports>) -> List<Block> {
+  var blocks = List<Block>()
+  while cpu.allocate(1500) is some(block) {
+    bytes_of(edit cpu.ram, block).fill(mark)
+    blocks.push(take block)
+  }
+
+  blocks
+}
+
+test "a full heap has as many blocks as with wiping off, and gives a freed one again, clean" {
+  var cpu = start(), plain = start(Config { top_level: 2 })
+  var blocks = fill_heap(edit cpu)
+  expect blocks.size == fill_heap(edit plain).size and cpu.census() == plain.census()
+
+  cpu.free(blocks.remove(4))
+  again = try cpu.allocate(1500)
+  expect not bytes_of(cpu.ram, again).has(mark)
+}
