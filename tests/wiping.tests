@@ -2,7 +2,7 @@
 import nestalloc { Block, Config, Share, StockPlan, bytes_of, is_in_use, shared_bytes }
 import nestalloc/driver { Firmware, Interrupt, Processor, for_each_schedule }
 
-// What a handler does.
+// What the level 1 handler does. The level 2 handler only settles.
 type Job = receive | free | release
 
 type Ports {
@@ -16,6 +16,7 @@ type Ports {
 Ports is Firmware {
   fn handle_interrupt(edit cpu: Processor<Ports>) {
     cpu.firmware.was_nested.push(is_in_use(cpu.ram))
+    if cpu.level == 2 { return cpu.settle() }
     match cpu.firmware.job {
       :receive => {
         block = cpu.allocate(1500) else panic("there's a block for the handler")
@@ -145,4 +146,76 @@ test "a full heap has as many blocks as with wiping off, and gives a freed one a
   cpu.free(blocks.remove(4))
   again = try cpu.allocate(1500)
   expect not bytes_of(cpu.ram, again).has(mark)
+}
+
+// Leaves the handler a marked block or its only share, whichever its job calls for.
+fn hand_over(edit cpu: Processor<Ports>, size: Size) {
+  if cpu.firmware.job == :release {
+    share = marked_share(edit cpu, size)
+    cpu.firmware.shares.push(take share)
+  } else {
+    block = filled(edit cpu, size)
+    cpu.firmware.blocks.push(take block)
+  }
+}
+
+test "a nested handler gives back a block of any size in the same few steps" {
+  var cpu = start(job: each(Job.free, Job.release))
+  before = cpu.census()
+  hand_over(edit cpu, each(0, 13, 1500, 20_000))
+  cut_into(edit cpu, (edit inner) => inner.settle())
+  expect cpu.longest[1].nested == if cpu.firmware.job == :free { 10 } else { 23 }
+  expect traces(cpu) == 0 and cpu.census() == before
+}
+
+test "an outermost handler wipes a whole packet before it returns" {
+  var cpu = start(job: each(Job.free, Job.release))
+  before = cpu.census()
+  hand_over(edit cpu, each(0, 13, 1500, 2048))
+  cpu.interrupt(1)
+  expect traces(cpu) == 0 and cpu.census() == before
+}
+
+test "a handler leaves the rest of a large block, and any call by ordinary code finishes it" {
+  var cpu = start(job: each(Job.free, Job.release))
+  spare = marked_share(edit cpu, 0)
+  hand_over(edit cpu, 20_000)
+  cpu.interrupt(1)
+  expect cpu.longest[1].outermost <= cpu.allocator.step_bounds(1).outermost
+  expect cpu.census().deferred == 1 and traces(cpu) == 20_000 - 8 - 2048
+
+  match each(0..5) {
+    0 => cpu.settle()
+    1 => expect cpu.allocate(20_000) is not none
+    2 => _ = cpu.add_share(spare)
+    3 => cpu.release(take spare)
+    else => _ = cpu.take_back(take spare)
+  }
+
+  expect traces(cpu) == 0 and cpu.census().deferred == 0
+}
+
+test "handlers alone finish a wipe, at 256 bytes for each free of a batch" {
+  (batch, calls) = each((1, 79), (8, 10), (79, 1))
+  var cpu = start(Config { ..wiping, batch: u16(batch) }, :free)
+  before = cpu.census()
+  hand_over(edit cpu, 20_000)
+  cpu.interrupt(1)
+  for _ in 1..calls {
+    expect cpu.census().deferred == 1 and cpu.census().held.is_empty()
+    cpu.interrupt(2)
+  }
+
+  expect traces(cpu) == 0 and cpu.census() == before
+}
+
+test "a stock is refilled all through a long wipe" {
+  var cpu = start(stocked)
+  block = filled(edit cpu, 20_000)
+  for turn in 1..=4 {
+    cpu.schedule(Interrupt { step: cpu.steps + 1200 * turn, level: 1 })
+  }
+
+  cpu.free(take block)
+  expect cpu.firmware.was_nested == List.filled(4, true) and traces(cpu) == 0
 }
