@@ -2,10 +2,11 @@
 // deep. slow/three_interrupts.stet tries the other orders too.
 import nestalloc/driver { for_each_schedule }
 import ../tests/rig
-import ../tests/scenarios { scenarios }
+import ../tests/scenarios { scenarios, wiping_scenarios }
 
 fn main() {
-  runs =
-    scenarios.sum(scenario => for_each_schedule([1, 2, 3], schedule => rig.run(scenario, schedule)))
+  runs = (scenarios + wiping_scenarios).sum(
+    scenario => for_each_schedule([1, 2, 3], schedule => rig.run(scenario, schedule))
+  )
   Console.print("the rules held in {runs} schedules")
 }

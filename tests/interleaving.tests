@@ -2,13 +2,26 @@ import nestalloc { Config, Level, StockPlan }
 import random
 import nestalloc/driver { Interrupt, Processor, for_each_schedule }
 import ./rig { Action, Scenario, SharingCall }
-import ./scenarios { full_heap, scenarios }
+import ./scenarios { full_heap, scenarios, slow_wipe, wiping_scenarios, with_wiping }
 
 test "the rules hold wherever two interrupts land" {
   set_time_limit(120s)
   scenario = scenarios[each(0..scenarios.size)]
   levels: List<Level> = [each(1, 2, 3), each(1, 2, 3)]
   expect for_each_schedule(levels, schedule => rig.run(scenario, schedule)) > 10
+}
+
+test "with wiping on, the rules hold wherever two interrupts land" {
+  set_time_limit(120s)
+  scenario = wiping_scenarios[each(0..wiping_scenarios.size)]
+  levels: List<Level> = [each(1, 2, 3), each(1, 2, 3)]
+  expect for_each_schedule(levels, schedule => rig.run(scenario, schedule)) > 10
+}
+
+test "the scenario of a slow wipe leaves no room for another block" {
+  var ram = nestalloc.Ram(slow_wipe.memory_size)
+  allocator = nestalloc.Allocator(edit ram, slow_wipe.config)
+  expect allocator.census(ram).free_bytes == 272
 }
 
 test "the scenario of a full heap leaves no room for another block" {
@@ -52,7 +65,7 @@ test "the rules hold for any stocks, scripts and interrupts" (
     scripts: scripts.map(script => List<Action>() + script),
   }
 
-  expect rig.run(scenario, schedule) >= 0
+  for wipe in [false, true] { expect rig.run(with_wiping(scenario, wipe), schedule) >= 0 }
 }
 
 // Returns interrupts at random levels, with fewer than `max_gap` steps between them.
@@ -73,7 +86,8 @@ test "the rules hold through a long storm" (seed: u32) {
   base = scenarios[rng.below(scenarios.size)]
   ordinary = List.filled_by(300, _ => if rng.chance(0.8) { Action.free(0) } else { :allocate(24) })
   scenario = Scenario { ..base, scripts: [ordinary] + base.scripts[1..] }
-  expect rig.run(scenario, storm(edit rng, 3, 300, 2 << rng.below(7))) > 300
+  schedule = storm(edit rng, 3, 300, 2 << rng.below(7))
+  for wipe in [false, true] { expect rig.run(with_wiping(scenario, wipe), schedule) > 300 }
 }
 
 // Shares are given up more often than they're made, so blocks keep reaching their last one. Memory
@@ -96,7 +110,8 @@ test "the rules hold through a storm of sharing" (seed: u32) {
     }),
   }
 
-  expect rig.run(scenario, storm(edit rng, top_level, 300, 4 << rng.below(7))) > 100
+  schedule = storm(edit rng, top_level, 300, 4 << rng.below(7))
+  for wipe in [false, true] { expect rig.run(with_wiping(scenario, wipe), schedule) > 100 }
 }
 
 fn sharing_action(edit rng: random.Rng) -> Action {
@@ -130,7 +145,8 @@ test "the rules hold when frames of similar sizes keep the heap nearly full" (se
     scripts: [200, 4, 4, 4].map(length => List.filled_by(length, _ => frame_action(edit rng))),
   }
 
-  expect rig.run(scenario, storm(edit rng, 3, 100, 8 << rng.below(6))) > 200
+  schedule = storm(edit rng, 3, 100, 8 << rng.below(6))
+  for wipe in [false, true] { expect rig.run(with_wiping(scenario, wipe), schedule) > 200 }
 }
 
 fn frame_size(edit rng: random.Rng) -> u16 { u16(rng.between(1468, 1524)) }
@@ -150,7 +166,7 @@ test "the rules hold with the most levels and stocks that there can be" {
   script: List<Action> = [:allocate(32), :allocate(32), :free(7), :allocate(8), :free(0)]
   scenario = Scenario {
     memory_size: 1 << 15,
-    config: Config { top_level: 15, stocks: plans },
+    config: Config { top_level: 15, stocks: plans, wipe: each(false, true) },
     scripts: List.filled(16, script),
   }
 

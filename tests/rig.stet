@@ -43,6 +43,8 @@ data OpenCall {
   saw_refill: Bool = false,
   // How many blocks it has put in stocks itself.
   refilled: Size = 0,
+  // How many words of earlier holders it has written over.
+  wiped: Size = 0,
   last_area: Area = :activity,
 }
 
@@ -53,6 +55,7 @@ data Account { address: Address, size: u32, shares: Size = 1, bookkeeping: Addre
 type Rig {
   scripts: List<List<Action>>,
   batch: Size,
+  wipe: Bool,
   bookkeeping_size: u32,
   held: List<Block> = [],
   // The shares that no call is using, and an account for each block that has any at all.
@@ -60,6 +63,8 @@ type Rig {
   accounts: List<Account> = [],
   // The bookkeeping that may be on the roster. It's kept here until ordinary code has settled.
   enrolled: List<Address> = [],
+  // With wiping on, the words that a holder has written in, and the allocator hasn't since.
+  written: Set<Address> = Set(),
   calls: List<OpenCall> = [],
   // The level that stored to a stock in the last step, and the counts from before that step.
   stock_change: (Level, List<StockCount>)? = none,
@@ -70,6 +75,7 @@ pub fn run(scenario: Scenario, schedule: [Interrupt]) -> Size {
   rig = Rig {
     scripts: scenario.scripts,
     batch: scenario.config.batch,
+    wipe: scenario.config.wipe,
     bookkeeping_size: bookkeeping_size(scenario.config.top_level),
   }
 
@@ -87,6 +93,7 @@ pub fn run(scenario: Scenario, schedule: [Interrupt]) -> Size {
     verify(census.deferred == 0, "ordinary code left a free unsettled")
     verify(not could_refill(census), "ordinary code left a stock that the heap has room for")
     verify(not would_refill(cpu, census), "ordinary code left a stock that the heap would fill")
+    verify(not cpu.firmware.has_traces(), "ordinary code left the bytes of a freed block")
     cpu.firmware.enrolled = cpu.firmware.accounts.filter_map(account => account.bookkeeping)
   }
 
@@ -113,6 +120,10 @@ Rig is Firmware {
 
     area = cpu.allocator.area_of(step.address())
     cpu.firmware.check_step(step, area)
+    if step is :store(address, _) and cpu.firmware.written.swap_remove(address) {
+      cpu.firmware.calls[cpu.firmware.calls.size - 1].wiped += 1
+    }
+
     if area is :stock(_) and step is :load(address) {
       edit call = cpu.firmware.calls[cpu.firmware.calls.size - 1]
       if call.sharing == :share { call.bookkeeping = cpu.ram.word(address) }
@@ -131,6 +142,7 @@ fn perform(edit cpu: Processor<Rig>, action: Action) {
       found = cpu.allocate(size)
       call = end_call(edit cpu)
       block = take found else return check_refusal(cpu, call, size)
+      if cpu.firmware.wipe { cpu.firmware.check_clean(block) }
       hold(edit cpu, take block)
     }
     :free(pick) => if cpu.firmware.held.size > 0 {
@@ -282,10 +294,21 @@ fn bounds_of(cpu: Processor<Rig>, call: OpenCall) -> StepBounds {
 // An outermost handler does a whole batch of the work that's waiting, whichever level it's for.
 fn check_batch(cpu: Processor<Rig>, call: OpenCall, before: Census) {
   (after, batch) = (cpu.census(), cpu.firmware.batch)
-  verify(
-    after.deferred == max(before.deferred - batch, 0),
-    "a handler didn't apply a batch of frees",
-  )
+  if cpu.firmware.wipe {
+    // Its own free is deferred too. A slice that doesn't finish a block has at least 63 words.
+    own = call.freeing is some(address) and not after.shared.any(each => each.address == address)
+    applied = before.deferred + Int(own) - after.deferred
+    verify(
+      applied <= batch and (after.deferred == 0 or applied + call.wiped / 63 >= batch),
+      "a handler didn't wipe a batch",
+    )
+  } else {
+    verify(
+      after.deferred == max(before.deferred - batch, 0),
+      "a handler didn't apply a batch of frees",
+    )
+  }
+
   verify(call.refilled == batch or not could_refill(after), "a handler didn't refill a batch")
 }
 
@@ -317,6 +340,20 @@ fn hold(edit cpu: Processor<Rig>, take block: Block) {
   cpu.firmware.held.push(take block)
 }
 
+// Checks a new block, and counts its words as written from now on.
+fn Rig.check_clean(edit self, block: Block) {
+  for word in block.address..block.address + block.size by 4 {
+    verify(not @written.has(word), "a block was handed out with an earlier holder's bytes")
+    @written.add(word)
+  }
+}
+
+// Whether a holder's word is left anywhere but in the blocks that are held or shared.
+fn Rig.has_traces(self) -> Bool {
+  sizes = @held.map(block => block.size) + @accounts.map(account => account.size)
+  @written.size > sizes.sum(size => Int(size).ceil_div(4))
+}
+
 // Whether any of these bytes are in a block that's held, whole or by a share.
 fn Rig.is_held(self, address: Address, size: u32) -> Bool {
   @held.any(block => overlaps(address, size, block.address, block.size))
@@ -346,6 +383,7 @@ fn overlaps(address: Address, size: u32, block: Address, block_size: u32) -> Boo
 fn Rig.is_own_word(self, address: Address) -> Bool {
   call = @calls[@calls.size - 1]
   address == call.freeing
+    or (@wipe and call.freeing is some(block) and address == block + 4)
     or (call.bookkeeping is some(start) and overlaps(address, 4, start, @bookkeeping_size))
     or (call.sharing == :share
       and @enrolled.any(start => overlaps(address, 4, start, @bookkeeping_size)))

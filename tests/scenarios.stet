@@ -123,3 +123,24 @@ pub const scenarios: List<Scenario> = [
   handover,
   busy_roster,
 ]
+
+// The heap has room for just one block, of two slices, so a stock is waiting for the very bytes
+// that are being wiped. Any level may go on with the wipe, and one asks the heap while another
+// borrows.
+pub const slow_wipe = Scenario {
+  memory_size: 768,
+  config: Config {
+    top_level: 3,
+    batch: 1,
+    stocks: [StockPlan { level: 2, block_size: 24, capacity: 2 }],
+    wipe: true,
+  },
+  setup: [:allocate(261)],
+  scripts: [[:settle], [:free(0)], [:allocate(24)], [:allocate(21)]],
+}
+
+pub fn with_wiping(scenario: Scenario, wipe: Bool) -> Scenario {
+  Scenario { ..scenario, config: Config { ..scenario.config, wipe } }
+}
+
+pub const wiping_scenarios = scenarios.map(scenario => with_wiping(scenario, true)) + [slow_wipe]
