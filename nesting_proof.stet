@@ -101,7 +101,11 @@ internal fn Allocator.nested_allocate(self, edit memory: Watched, level: Level, 
   _ = @allocate(edit memory, level, size)
 }
 
-// A free also writes a link in the block that it's given.
+// A free also writes a link in the block that it's given, and with wiping on a count.
+spec fn Allocator.is_deferral_word(self, block: Address, address: Address) -> Bool {
+  address == block or (@wipe and address == block + 4)
+}
+
 internal fn Allocator.nested_free(self, edit memory: Watched, level: Level, take block: Block) {
   proved require memory.activity != 0,
     memory.journal == journal_start(level),
@@ -110,7 +114,7 @@ internal fn Allocator.nested_free(self, edit memory: Watched, level: Level, take
   spec found = Activity { word: old memory.activity }
   claim before Watched.load(_, address) { @is_open_to(level, found, address) }
   claim before Watched.store(_, address, _) {
-    address == block.address or @is_open_to(level, found, address)
+    @is_deferral_word(block.address, address) or @is_open_to(level, found, address)
   }
 
   claim before Watched.load(now, address) {
@@ -152,7 +156,7 @@ internal fn Allocator.nested_on_share(
   claim before Watched.store(_, address, _) {
     @is_open_to(level, found, address)
       or @is_in_bookkeeping(share.bookkeeping, address)
-      or (address == share.address and Tally.release<Watched> returned true)
+      or (@is_deferral_word(share.address, address) and Tally.release<Watched> returned true)
   }
 
   claim before Watched.load(now, address) {

@@ -42,6 +42,8 @@ internal fn Allocator.any_route(self, edit memory: Unruly, level: Level, take re
   claim never uses Allocator.give_back except [Allocator.free_block, Allocator.free_bookkeeping]
   claim never uses Allocator.free_block except [Allocator.free, Allocator.release]
   claim never uses Allocator.free_bookkeeping except [Allocator.release, Allocator.take_back]
+  claim never uses wiping.begin except [Allocator.free_block]
+  claim never uses wiping.wipe_slice except [Allocator.settle_batch]
   claim never uses Allocator.find_block except [Allocator.allocate, Allocator.share]
   claim never uses Roster.add except [Allocator.share]
   claim never uses Roster.remove except [Allocator.free_bookkeeping, Allocator.settle_batch]
@@ -161,7 +163,10 @@ internal fn Allocator.any_batch(self, edit memory: Unruly, call: Call) {
   }
 
   claim Heap.free<Unruly>.calls.size == Backlog.remove<Unruly>.calls.size
+
+  // An entry is left at the front only if its wipe isn't done.
   claim Backlog.remove<Unruly>.calls.size
+      + wiping.wipe_slice<Unruly>.calls.count(each => each.result is some(false))
     == Backlog.next_free<Unruly>.calls.count(each => each.result is some(some(_)))
 
   // Bookkeeping leaves the roster before it's freed, and nothing else does.
@@ -178,11 +183,28 @@ internal fn Allocator.any_batch(self, edit memory: Unruly, call: Call) {
   @settle_batch(edit memory, call)
 }
 
+// With wiping on, a batch frees only bookkeeping and blocks that are all wiped. It wipes nothing
+// but the block at the front of the backlog, and nothing at all with wiping off.
+internal fn Allocator.any_wipe(self, edit memory: Unruly, call: Call) {
+  claim before Heap.free<Unruly>(_, _, block) {
+    not @wipe
+      or (last Backlog.next_free<Unruly> returned some(next) and next % 8 == 4)
+      or (last wiping.wipe_slice<Unruly>(_, wiped) returned true and wiped == block)
+  }
+
+  claim before wiping.wipe_slice<Unruly>(_, block) {
+    @wipe and last Backlog.next_free<Unruly> returned some(next) and next == block and next % 8 != 4
+  }
+
+  @settle_batch(edit memory, call)
+}
+
 internal fn Allocator.any_free(self, edit memory: Unruly, level: Level, take block: Block) {
-  // A nested call writes its block in its own journal, once, and doesn't free it too.
+  // A nested call writes its block in its own journal, once, and doesn't free it too. With wiping
+  // on, the outermost call does the same, and any free is in a batch.
   claim after Allocator.enter<Unruly> returned call {
     if call.is_outermost() {
-      Journal.add_free<Unruly>.calls.size == 0
+      Journal.add_free<Unruly>.calls.size == Int(@wipe)
     } else {
       Journal.add_free<Unruly>.calls.size == 1 and Heap.free<Unruly>.calls.size == 0
     }
@@ -194,7 +216,12 @@ internal fn Allocator.any_free(self, edit memory: Unruly, level: Level, take blo
 
   // The outermost call shows itself before it frees its block. Any later free is in a batch.
   claim before Heap.free<Unruly>(_, _, address) {
-    Backlog.next_free<Unruly> called or (is_shown(level) and address == block.address)
+    Backlog.next_free<Unruly> called or (not @wipe and is_shown(level) and address == block.address)
+  }
+
+  claim Allocator.free_block<Unruly>.calls.size == 1
+  claim before Allocator.free_block<Unruly>(_, _, _, address, size) {
+    is_shown(level) and address == block.address and size == block.size
   }
 
   @free(edit memory, level, block)
@@ -219,14 +246,28 @@ internal fn Allocator.any_release(self, edit memory: Unruly, level: Level, take 
     is_own_tally(@top_level, share, tally) and at == level and is_shown(level)
   }
 
+  claim Allocator.free_block<Unruly>.calls.size == Int(Tally.release<Unruly> returned true)
+  claim before Allocator.free_block<Unruly>(_, _, call, address, size) {
+    is_shown(level)
+      and last Allocator.enter<Unruly> returned entered
+      and entered == call
+      and address == share.address
+      and size == share.size
+  }
+
+  // With wiping on, the block goes to the journal without passing through `give_back`.
   claim Allocator.give_back<Unruly>.calls.size
-    == if Tally.release<Unruly> returned true { 2 } else { 0 }
+    == if Tally.release<Unruly> returned true { 2 - Int(@wipe) } else { 0 }
   claim before Allocator.give_back<Unruly>(_, _, call, entry) {
     is_shown(level)
       and last Allocator.enter<Unruly> returned entered
       and entered == call
       and entry
-        == if Allocator.give_back<Unruly> called { books_entry(call, share) } else { share.address }
+        == if Allocator.free_block<Unruly> returned _ {
+          books_entry(call, share)
+        } else {
+          share.address
+        }
   }
 
   @release(edit memory, level, share)
@@ -266,6 +307,23 @@ spec fn is_own_tally(top_level: Level, share: Share, tally: Tally) -> Bool {
 
 spec fn books_entry(call: Call, share: Share) -> Int {
   share.bookkeeping + if call.is_outermost() { 0 } else { 4 }
+}
+
+// With wiping on, a block's wipe is begun for its whole size, and it then goes to the call's own
+// journal, once. So it can reach the heap only through a batch.
+internal fn Allocator.any_block(self, edit memory: Unruly, call: Call, block: Address, size: u32) {
+  claim wiping.begin<Unruly>.calls.size == Int(@wipe)
+  claim before wiping.begin<Unruly>(_, address, bytes) { address == block and bytes == size }
+  claim Heap.free<Unruly>.calls.size == Int(call.is_outermost() and not @wipe)
+  claim Journal.add_free<Unruly>.calls.size == Int(@wipe or not call.is_outermost())
+  claim before Heap.free<Unruly>(_, _, address) { address == block }
+  claim before Journal.add_free<Unruly>(journal, _, address) {
+    journal == journal_of(call.level)
+      and address == block
+      and (wiping.begin<Unruly> called) == @wipe
+  }
+
+  @free_block(edit memory, call, block, size)
 }
 
 // What's given back goes to the heap or to the call's own journal, once, and never to both.

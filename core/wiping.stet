@@ -7,6 +7,8 @@
 //     | link | count |   the holder's bytes   |   zeros   |
 //     |<---------------- count -------------->|
 
+part wiping_proof
+
 import ./memory { Address, Memory, clear_words, word_size }
 
 const count_field: u32 = word_size
