@@ -28,11 +28,7 @@ pub trait Memory {
 pub fn clear_words(edit memory: any Memory, start: Address, end: Address) {
   claim 4 * (memory.steps() - old memory.steps()) <= max(end - start + 3, 0)
 
-  for address in start..end by word_size {
-    invariant 4 * (memory.steps() - old memory.steps()) <= address - start
-
-    memory.store(address, 0)
-  }
+  for address in start..end by word_size { memory.store(address, 0) }
 }
 
 // Memory in which nothing ever interrupts a call.
