@@ -135,7 +135,7 @@ pub const slow_wipe = Scenario {
     stocks: [StockPlan { level: 2, block_size: 24, capacity: 2 }],
     wipe: true,
   },
-  setup: [:allocate(261)],
+  setup: [:allocate(265)],
   scripts: [[:settle], [:free(0)], [:allocate(24)], [:allocate(21)]],
 }
 
