@@ -102,6 +102,37 @@ fn main() {
 - Sharing takes one block of `bookkeeping_size(top_level)` bytes, which is 24 plus 4 for each level. A nested handler can only get that from a stock, so plan one for each level that shares: `StockPlan { level, block_size: bookkeeping_size(top_level), capacity: 8 }`.
 - To add to a share that's kept in the firmware, take it out for the call. The compiler insists, since a handler that cut in could release it.
 
+## Wiping a block
+A freed block keeps its bytes, and its next holder can read them, unless the configuration says `wipe: true`.
+
+```stet
+import my/nestalloc { Allocator, Config, Ram, bytes_of }
+
+fn main() {
+  var ram = Ram(32 * 1024)
+  allocator = Allocator(edit ram, Config { top_level: 2, wipe: true })
+  key = allocator.allocate(edit ram, 0, 32) else panic("the heap has room")
+  bytes_of(edit ram, key).fill(0xa5)
+  allocator.free(edit ram, 0, take key)
+  Console.print("{ram.bytes.count(byte => byte == 0xa5)} bytes of the key are left")  // 0
+}
+```
+
+A free or a last release then wipes every byte that the holder could write. They become zeros, except where the allocator keeps words of its own, so a new block still isn't promised to be all zeros.
+- No block is handed out with an earlier holder's bytes in it.
+- When a call by ordinary code returns, every block that was given back before it began, or by it, is wiped.
+- **A handler's call may return before its block is wiped,** since its steps have to stay bounded. Every free is deferred, and each 256 bytes, or part of that, count as one free toward a `batch`. So with the default batch, an outermost handler wipes up to 2,048 bytes, oldest block first. A nested one leaves it all to the outermost call.
+
+| What it costs | With wiping on |
+|-|-|
+| Memory | Nothing, either in a block or in the allocator's own words. But a block's room can't be used until it's all wiped. |
+| Steps in all | One for each 4 bytes that the holder asked for, 3 for each 256, and those of deferring the free and of the batches that it takes. Ordinary code frees 1,500 bytes in about 450 steps, where it takes about 30 with wiping off. |
+| A nested handler's bound | At most 1 more step, for a block of any size. |
+| An outermost handler's bound | The same, plus 66 × `batch`. |
+| Stocks | Handlers are nested more often, since the outermost call is longer, so stocks may need to be larger. They're refilled after each batch of a long wipe. |
+
+If handlers give back more than their batches wipe, the rest waits, and requests may be refused meanwhile. Call `settle` from the idle loop, or raise `batch`.
+
 ## How it works
 A *step* is the load or store of one 32-bit word. The allocator has no other changing state, and uses no atomic instruction.
 - **The outermost call owns the main heap,** which gives blocks of any size in constant time (core/heap.stet).
@@ -109,8 +140,9 @@ A *step* is the load or store of one 32-bit word. The allocator has no other cha
 - **It leaves frees and refill requests in its level's journal,** which can't fill up (core/journal.stet).
 - **The outermost call settles the journals on its way out** (settling.stet). Ordinary code settles everything. A handler settles one `batch`, and leaves any more to the next outermost call.
 - **Each level counts the shares that it adds and releases** in a word of its own, and a release that finds their sum at 0 frees the block (core/tally.stet). The census finds shared blocks through a roster (core/roster.stet).
+- **A block that's being wiped stays at the front of the deferred frees,** and its second word says how much is left (core/wiping.stet). It reaches the heap only when that's 0, so the heap and the stocks have only clean blocks.
 
-These are the most steps that a handler's call takes. *Drawing* is 2 for each of its level's stocks and 7 for each other stock. *Settling* is 13 × levels + 6 × stocks + 69 × `batch`.
+These are the most steps that a handler's call takes. *Drawing* is 2 for each of its level's stocks and 7 for each other stock. *Settling* is 13 × levels + 6 × stocks + 69 × `batch`. With wiping on, settling is 66 × `batch` more, and drawing and a nested `release` are each 1 more.
 
 | The call | Nested | Outermost |
 |-|-|-|
@@ -130,19 +162,21 @@ Each proof is about the real loads and stores of one part, and assumes what it s
 | Part | What's proved | What that assumes |
 |-|-|-|
 | The heap (core/heap_proof.stet) | No byte is in two blocks. A block is aligned and large enough, and stays held until it's freed. No step touches another block that's held, or panics. A request is refused only if no free block is a sixteenth plus 16 bytes larger. | One call is in the heap at a time, and frees only a block that's held. Others write only below the heap or in held blocks. |
-| A nested call (nesting_proof.stet) | It touches only the activity and unsettled words, its own journal, the block that it frees, its own stocks, and those of a level that it found idle and has reserved. A call on a share also touches that block's bookkeeping. `share` touches the bookkeeping that it gets, the roster's open page number, and the front of its own level's list there. So it never touches the heap's lists. It shows in the activity word while it works, and puts that word back. | The handlers that cut in put the activity word back too, and leave its journal and the roster open at one of their pages. Other loads may return anything. |
+| A nested call (nesting_proof.stet) | It touches only the activity and unsettled words, its own journal, the first word of the block that it frees (and with wiping on the second), its own stocks, and those of a level that it found idle and has reserved. A call on a share also touches that block's bookkeeping. `share` touches the bookkeeping that it gets, the roster's open page number, and the front of its own level's list there. So it never touches the heap's lists. It shows in the activity word while it works, and puts that word back. | The handlers that cut in put the activity word back too, and leave its journal and the roster open at one of their pages. Other loads may return anything. |
 | The outermost call (owner_proof.stet) | It shows in the activity word while it allocates, frees or settles, so a handler that cuts in is nested. It reserves a stock while it adds a block, and puts the word back when it leaves. | Its work on the heap and the journals doesn't stray into the activity word. |
 | A deferred free (owner_proof.stet, core/journal_proof.stet, core/backlog_proof.stet) | It's passed on exactly once at each stage: into its level's journal, from there to the backlog, and from there to the heap. Collecting a journal takes every entry that was there, and loses or repeats none, however many its level adds before each step. | A block isn't freed again while it waits, and its link isn't written. Nothing else touches a journal in the middle of an entry, and only the heap's owner touches the backlog. |
 | A stock (core/stock_proof.stet) | However many blocks its level takes before each step, a loan or a refill gives no block twice and loses none. A block is lent exactly when the lender stays above its minimum, and the lender can take all the others. | There's one borrower or refill at a time, a refill is only of a stock that's short, and neither cuts into a withdrawal. |
 | The count of shares (core/tally_proof.stet) | Whatever handlers add, release or take back before each step, the count stays right. A release is told that it's the last exactly when its own step took the count to 0. A share is called the only one only if no other is held, and always if there was no other when the call began. | The count was right when the call began, and is under 2³². The handlers that cut in each hold a share, and leave the count as these calls are proved to. |
 | Sharing (owner_proof.stet) | A release frees the block and its bookkeeping, once each, if it's told that it's the last, and otherwise neither. A take-back frees just the bookkeeping, and only for the only share. `share` is refused exactly when its request for bookkeeping is. What each call hands back has the block's address and size. Only the heap's owner takes bookkeeping off the roster, before it frees it. | Nothing. |
+| A wipe (core/wiping_proof.stet) | Each slice takes 256 bytes off what's left. When the last is done, every word in which the holder could write is zero, but for the first, which has the journal's link. No step touches a word after those, or outside the block, or panics. | Nothing else writes in those words meanwhile. |
+| Wiping (owner_proof.stet) | With wiping on, a free or a last release begins a wipe of its block's whole size, and nothing else begins one. A batch wipes only the block at the front of the backlog. Only bookkeeping reaches the heap without a wipe of it having just finished. With wiping off, nothing is wiped. | Nothing. |
 | Every call (owner_proof.stet) | It takes directly only from its own level's stocks, and from another's only by a loan. Either way, the stock's `block_size` is enough for the request. It has no way to allocate, free or collect a journal but those in the rows above. | Nothing. |
 | Steps (step_proof.stet) | A handler's call that returns has kept within `step_bounds` or `sharing_bounds`, whatever its loads returned, and so whatever interrupted it. | Nothing. |
 
 The heap's proof is written in copies of five of its functions, which are proved to do just what the originals do. So an edit to `new`, `allocate`, `free`, `find` or `resize` in core/heap.stet has to be made in core/heap_proof.stet too. The same goes for `release`, `is_only_share` and `undisturbed_sum` in core/tally.stet, and core/tally_proof.stet. Use `stet prove --thorough`, and commit proofs/found/.
 
 ## What's only tested
-No proof says that the outermost call gets round to every journal and to every waiting free, or that a stock is ever refilled. Nor does one say that a call tries every lender, that a stock's blocks are as large as its plan says, or that a whole call never panics. That the bounds are the numbers in the table of steps is only tested too. So is that a count starts at one share, that the roster's lists stay whole, and that the census is right.
+No proof says that the outermost call gets round to every journal and to every waiting free, or that a stock is ever refilled. Nor does one say that a call tries every lender, that a stock's blocks are as large as its plan says, or that a whole call never panics. That the bounds are the numbers in the table of steps is only tested too. So is that a count starts at one share, that the roster's lists stay whole, and that the census is right. That every wipe is done by the time that ordinary code returns is only tested, and so is the rule that the proofs of wiping are for: that no block is handed out with an earlier holder's bytes.
 
 tests/rig.stet watches every step of the whole allocator, and checks that:
 - blocks never overlap, and the allocator never touches one that's held or has a share held;
@@ -151,9 +185,10 @@ tests/rig.stet watches every step of the whole allocator, and checks that:
 - after each call by ordinary code, every deferred free has been applied exactly once, and every stock is full unless the heap would refuse it a block;
 - the census has just the blocks and shares that the rig counted, so no bookkeeping is lost;
 - a block is taken back only by its last holder, and always if the other releases had returned;
+- with wiping on, no word that a holder wrote is in a new block, or is left outside the held and shared blocks after a call by ordinary code;
 - an outermost handler that isn't interrupted does a whole batch of that work.
 
-It's run on ten small systems with two interrupts at every step and level, and with three of rising level. slow/three_interrupts.stet tries three at any levels. Generated systems, long random storms, storms of sharing and nearly full heaps go beyond those. Plain tests show that the highest level is refilled first, and that a block can have a million shares. test/misuse.sh shows that a misused share doesn't compile.
+It's run on ten small systems, with wiping off and on, and on one with a wipe of two batches. Each is tried with two interrupts at every step and level, and with three of rising level. slow/three_interrupts.stet tries three at any levels. Generated systems, long random storms, storms of sharing and nearly full heaps go beyond those, with wiping off and on too. Plain tests show that the highest level is refilled first, and that a block can have a million shares. test/misuse.sh shows that a misused share doesn't compile.
 
 ## What's checked at run time
 A call panics if its level is above `top_level`, or isn't above every call that's under way. Giving a block or a share to an allocator that it didn't come from isn't reliably caught, and can leave two holders with the same bytes.
