@@ -188,7 +188,7 @@ tests/rig.stet watches every step of the whole allocator, and checks that:
 - with wiping on, no word that a holder wrote is in a new block, or is left outside the held and shared blocks after a call by ordinary code;
 - an outermost handler that isn't interrupted does a whole batch of that work.
 
-It's run on ten small systems, with wiping off and on, and on one with a wipe of two batches. Each is tried with two interrupts at every step and level, and with three of rising level. slow/three_interrupts.stet tries three at any levels. Generated systems, long random storms, storms of sharing and nearly full heaps go beyond those, with wiping off and on too. Plain tests show that the highest level is refilled first, and that a block can have a million shares. test/misuse.sh shows that a misused share doesn't compile.
+It's run on ten small systems, with wiping off and on, and on one with a wipe of two batches. Each is tried with two interrupts at every step and level, and those with wiping off also with three of rising level. slow/three_interrupts.stet tries them all with three at any levels. Generated systems, long random storms, storms of sharing and nearly full heaps go beyond those, with wiping off and on too. Plain tests show that the highest level is refilled first, and that a block can have a million shares. test/misuse.sh shows that a misused share doesn't compile.
 
 ## What's checked at run time
 A call panics if its level is above `top_level`, or isn't above every call that's under way. Giving a block or a share to an allocator that it didn't come from isn't reliably caught, and can leave two holders with the same bytes.
