@@ -1,5 +1,5 @@
 // Tries each scenario with three interrupts, at every step and at every choice of levels. It takes
-// about half an hour.
+// about fifteen minutes.
 import nestalloc { Level }
 import nestalloc/driver { for_each_schedule }
 import ../tests/rig
