@@ -157,26 +157,39 @@ A call by ordinary code has no such bound. It returns only when nothing is left 
 Sets and addresses each fit in a word, so there can be 16 levels, 32 stocks of up to 255 blocks, just under 4 GiB of memory, and just under 2³² shares of a block at once.
 
 ## What's proved
-Each proof is about the real loads and stores of one part, and assumes what it says of the others. **That the parts together keep the rules is only tested.**
+Each proof is about the real loads and stores of one part, and assumes what it says of the others. **That the parts together keep the rules is only tested.** The next section lists the gaps.
+
+The *activity word* says which levels are in a call, and whose stocks are reserved for a loan or a refill. The *backlog* is the queue of frees that have been collected from the journals. The *roster* lists the bookkeeping of the shared blocks.
 
 | Part | What's proved | What that assumes |
 |-|-|-|
-| The heap (core/heap_proof.stet) | No byte is in two blocks. A block is aligned and large enough, and stays held until it's freed. No step touches another block that's held, or panics. A request is refused only if no free block is a sixteenth plus 16 bytes larger. | One call is in the heap at a time, and frees only a block that's held. Others write only below the heap or in held blocks. |
-| A nested call (nesting_proof.stet) | It touches only the activity and unsettled words, its own journal, the first word of the block that it frees (and with wiping on the second), its own stocks, and those of a level that it found idle and has reserved. A call on a share also touches that block's bookkeeping. `share` touches the bookkeeping that it gets, the roster's open page number, and the front of its own level's list there. So it never touches the heap's lists. It shows in the activity word while it works, and puts that word back. | The handlers that cut in put the activity word back too, and leave its journal and the roster open at one of their pages. Other loads may return anything. |
+| Steps (step_proof.stet) | A handler's call that returns has kept within `step_bounds` or `sharing_bounds`, whatever interrupted it. | Nothing. |
+| The heap (core/heap_proof.stet) | No byte is in two of its blocks. Each is aligned, is as large as the heap was asked for, and stays held until it's freed. The heap never touches another block that's held, or panics. It refuses a request only if no free block is a sixteenth plus 16 bytes larger. | One call is in the heap at a time, and frees only a block that's held. Others write only below the heap or in held blocks. |
+| A nested call (nesting_proof.stet) | It keeps out of the backlog and other levels' journals. It uses another level's stock only if it found that level idle and has reserved it. In the heap it touches only the first two words of a block that it frees, and bookkeeping: its own block's, and for `share` the newest on its level's list in the roster. It shows in the activity word while it uses a stock, its journal or an existing count of shares, and puts that word back. | The handlers that cut in put the activity word back too, and don't damage the words that say where its journal and the roster are open. |
 | The outermost call (owner_proof.stet) | It shows in the activity word while it allocates, frees or settles, so a handler that cuts in is nested. It reserves a stock while it adds a block, and puts the word back when it leaves. | Its work on the heap and the journals doesn't stray into the activity word. |
-| A deferred free (owner_proof.stet, core/journal_proof.stet, core/backlog_proof.stet) | It's passed on exactly once at each stage: into its level's journal, from there to the backlog, and from there to the heap. Collecting a journal takes every entry that was there, and loses or repeats none, however many its level adds before each step. | A block isn't freed again while it waits, and its link isn't written. Nothing else touches a journal in the middle of an entry, and only the heap's owner touches the backlog. |
-| A stock (core/stock_proof.stet) | However many blocks its level takes before each step, a loan or a refill gives no block twice and loses none. A block is lent exactly when the lender stays above its minimum, and the lender can take all the others. | There's one borrower or refill at a time, a refill is only of a stock that's short, and neither cuts into a withdrawal. |
-| The count of shares (core/tally_proof.stet) | Whatever handlers add, release or take back before each step, the count stays right. A release is told that it's the last exactly when its own step took the count to 0. A share is called the only one only if no other is held, and always if there was no other when the call began. | The count was right when the call began, and is under 2³². The handlers that cut in each hold a share, and leave the count as these calls are proved to. |
-| Sharing (owner_proof.stet) | A release frees the block and its bookkeeping, once each, if it's told that it's the last, and otherwise neither. A take-back frees just the bookkeeping, and only for the only share. `share` is refused exactly when its request for bookkeeping is. What each call hands back has the block's address and size. Only the heap's owner takes bookkeeping off the roster, before it frees it. | Nothing. |
-| A wipe (core/wiping_proof.stet) | Each slice takes 256 bytes off what's left. When the last is done, every word in which the holder could write is zero, but for the first, which has the journal's link. No step touches a word after those, or outside the block, or panics. | Nothing else writes in those words meanwhile. |
-| Wiping (owner_proof.stet) | With wiping on, a free or a last release begins a wipe of its block's whole size, and nothing else begins one. A batch wipes only the block at the front of the backlog. Only bookkeeping reaches the heap without a wipe of it having just finished. With wiping off, nothing is wiped. | Nothing. |
-| Every call (owner_proof.stet) | It takes directly only from its own level's stocks, and from another's only by a loan. Either way, the stock's `block_size` is enough for the request. It has no way to allocate, free or collect a journal but those in the rows above. | Nothing. |
-| Steps (step_proof.stet) | A handler's call that returns has kept within `step_bounds` or `sharing_bounds`, whatever its loads returned, and so whatever interrupted it. | Nothing. |
+| A deferred free (owner_proof.stet, core/journal_proof.stet, core/backlog_proof.stet) | It's passed on exactly once at each stage: into its level's journal, from there to the backlog, and from there to the heap. Collecting a journal takes every entry that was there, and loses or repeats none, however many its level adds meanwhile. | A block isn't freed again while it waits, and its link isn't written. Nothing else touches a journal in the middle of an entry, and only the outermost call touches the backlog. |
+| A stock (core/stock_proof.stet) | A loan or a refill gives no block twice and loses none, however many the stock's level takes meanwhile. A block is lent exactly when the lender stays above its minimum, and the lender can take all the others. | There's one borrower or refill at a time, a refill is only of a stock that's short, and neither cuts into a withdrawal. |
+| Choosing a stock (owner_proof.stet) | A call takes directly only from its own level's stocks, and from another's only by a loan. Either way, the stock's `block_size` is enough for the request. | Nothing. |
+| The count of shares (core/tally_proof.stet) | It stays right, whatever handlers add, release or take back meanwhile. A release is found to be the last exactly when it gave up the last share. A share is never found to be the only one while another is held, and always is if there was no other when the call began. | The count was right when the call began, and is under 2³². The handlers that cut in each hold a share, and leave the count as these calls are proved to. |
+| Sharing (owner_proof.stet) | The last release frees the block and its bookkeeping, once each, and any other frees neither. Taking back the only share frees just the bookkeeping, and a refusal frees neither. `share` is refused exactly when its request for bookkeeping is. A share, or a block that's handed back, has the original's address and size. Only the outermost call takes bookkeeping off the roster, which it does before it frees it. | The count says rightly which share is the last or the only one. |
+| One block's wipe (core/wiping_proof.stet) | It goes 256 bytes at a time. When it's done, all that the holder could write is zero, but for the first word, which has the journal's link. It keeps to its block, and never panics. | Nothing else writes in those words meanwhile. |
+| Which blocks are wiped (owner_proof.stet) | With wiping on, a free or a last release begins a wipe of the whole block, and nothing else begins one. The block goes back to the heap only when its wipe is done. Bookkeeping isn't wiped. With wiping off, there's no wipe. | A block's address is a multiple of 8, which is how it's told from bookkeeping. |
 
 The heap's proof is written in copies of five of its functions, which are proved to do just what the originals do. So an edit to `new`, `allocate`, `free`, `find` or `resize` in core/heap.stet has to be made in core/heap_proof.stet too. The same goes for `release`, `is_only_share` and `undisturbed_sum` in core/tally.stet, and core/tally_proof.stet. Use `stet prove --thorough`, and commit proofs/found/.
 
 ## What's only tested
-No proof says that the outermost call gets round to every journal and to every waiting free, or that a stock is ever refilled. Nor does one say that a call tries every lender, that a stock's blocks are as large as its plan says, or that a whole call never panics. That the bounds are the numbers in the table of steps is only tested too. So is that a count starts at one share, that the roster's lists stay whole, and that the census is right. That every wipe is done by the time that ordinary code returns is only tested, and so is the rule that the proofs of wiping are for: that no block is handed out with an earlier holder's bytes.
+No proof says that:
+- `Allocator.new` follows the `Config`, including `wipe`, `batch` and each stock's minimum;
+- `allocate` asks the heap for the caller's size, and returns the very block that it got;
+- a stock is given the very blocks that the heap gave for it, as large as its plan says;
+- the outermost call writes nowhere but through the parts above, and so never in a held block;
+- the outermost call gets round to every journal, every waiting free and every refill;
+- with wiping on, no block is handed out with an earlier holder's bytes, and every wipe is done when ordinary code returns;
+- `share` starts the count at one, and shows in the activity word until it has joined the roster;
+- the roster's lists stay whole, and the census is right;
+- a call tries every lender;
+- a whole call never panics;
+- the bounds are the numbers in the table of steps.
 
 tests/rig.stet watches every step of the whole allocator, and checks that:
 - blocks never overlap, and the allocator never touches one that's held or has a share held;
