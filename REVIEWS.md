@@ -38,3 +38,34 @@ In a copy, these six slips together left `stet prove nestalloc.stet` passing. Th
 - A refill puts a wrong address in the stock.
 - The outermost call stores a zero at a stray address.
 - `share` stops showing in the activity word before it writes its bookkeeping.
+
+## 2027-01-09, at f3b29b3
+This review looked where the one above didn't: at wiping off, the driver, the census and the lesser rules in NOTES.md. It found one more bug, which drops packets, but loses no block and changes no bytes. The code hasn't changed since the review above, so that bug is open too.
+
+### Bug: once packets are shared, a stock stays empty beside holes of just its size, though all packets have one size
+Both inputs use the driver with 32 KiB, `top_level: 2` and one stock, `StockPlan { level: 1, block_size: 1514, capacity: 4, minimum: 4 }`. Every request is for 1,514 bytes. Ordinary code first allocates until it's refused, which gives packets 1 to 17. To "draw on the stock", schedule level 1 at `cpu.steps + 2` and call `settle`. The handler allocates four packets and keeps them.
+
+**A refill, with wiping off or on.** Free packets 2, 4, 6 and so on up to 16. Share packets 1, 3 and 5. Draw on the stock.
+- *The right answer:* the stock has 4 blocks again, since seven holes of just that size are free. NOTES.md allows a stock to stay empty beside such a hole, but says that "giving all packets one size avoids that". It does have 4 if only packets 1 and 3 are shared, or none.
+- *What it did:* the stock had 0 blocks, even after 100 more settles, with 12,120 bytes free and nothing deferred. Ordinary code and an outermost handler were then refused every packet.
+- *Other sizes:* in 1 MiB, five shares had every packet refused with 519,832 bytes free. In random traffic of 1,514-byte packets in 32 KiB, with one in twenty shared, 99 of 100,196 requests were refused while such a hole was free. None was without sharing. It happened with packets of 1,500 and 9,000 bytes too.
+
+**A last release, with wiping off.** Free packet 2. Share packets 4, 6, 8 and 10. Draw on the stock, which leaves it empty, and rightly so. Ordinary code then releases the only share of packet 10.
+- *The right answer:* the stock has 1 block. NOTES.md says that when a call by ordinary code returns, "every block whose last share has gone is free, and the stocks that were waiting for that room are refilled". It does have 1 with wiping on.
+- *What it did:* the packet's room was free, but the stock had 0 blocks, even after 100 more settles, and the next packet was refused.
+
+### For the owner to decide
+NOTES.md names or allows each of these, and each could hurt a user with wiping off.
+1. **Refills leave the heap in pieces, even when nothing is held.** In 64 KiB with a stock of one 1,536-byte block, ordinary code allocated 30,000 bytes, a nested handler took the stock's block, and both were freed. The largest free block fell from 63,200 bytes to 31,648, so a request for 32 KiB was refused. Plain traffic, with a stock of four and 16 packets queued, typically left 32,432 of 58,560. Neither README.md nor NOTES.md warns of this.
+2. **Ordinary code can use up a handler's stock on tiny requests.** With the heap full and the default `minimum`, requests for 8 bytes borrowed seven of eight 1,536-byte blocks. The handler then dropped seven of its next eight packets.
+3. **A lower level's small blocks can take the room that the highest level is waiting for.** In a full heap, level 2 lacked one block of 1,536 bytes and level 1 four of 128. A nested handler freed twelve adjacent blocks of 128. One settle by ordinary code then refilled only level 1 with the default batch, and only level 2 with a batch of 12.
+4. **A level that only borrows drops packets during a refill.** It was refused at 32 of the 260 steps where it could land, while the idle lender had at least eight blocks.
+5. **A leak of shares ends in a block being freed under its holder.** Two shares were held, and 4,294,967,295 more were added and dropped. Releasing one of the two then freed the block, and the other read 1,500 bytes of the next holder's.
+
+### What else was tried, with nothing found
+- **Wiping off against f336efd, from before wiping.** In 17,939 random systems, all 419 million steps had the same level, address and stored value, and the bounds were the same. A `--dev` build gave the same too.
+- **The driver against an account of the reviewer's own,** in 18,863 systems with 6.7 million interrupts, up to 13 deep. None came early, late, twice or out of priority. `longest` was exact, and so were the last census and the bytes of held and shared blocks. The 1.3 million censuses inside handlers missed no block. `for_each_schedule` matched a plain search.
+- **Which stock serves a call,** in 4.5 million nested requests, with tied and unsorted plans and capacities around 128 and 255. README.md's table of steps matched the bounds in all 5,000 configurations.
+- **Size and time.** Two million shared blocks, four million deferred frees and two million interrupts at one step each took under a second, as did a census. Calls took no longer in 4 GiB than in 1 MiB. Over 2³² shares came and went on one block, and the count was right.
+- **A call at a wrong level,** at each step of a free. It panicked at all but the four steps where NOTES.md counts a level as idle, and did no harm at those.
+- **As a dependency,** `stet release` of README.md's sharing program and `stet prove deps` pass. So does slow/three_interrupts.stet, with 75.7 million schedules, and the benchmark runs.
