@@ -1,0 +1,82 @@
+// Stories of refills in a full heap, on the driver, as a user of the package would write them.
+import nestalloc { Block, Config, Level, Share, StockPlan, is_in_use }
+import nestalloc/driver { Firmware, Interrupt, Processor }
+
+// What a handler does. It keeps the blocks that it receives.
+type Job = receive(Size, Size)
+
+type Ports {
+  job: Job = :receive(0, 0),
+  // The blocks that ordinary code allocated in a row, until each is given up.
+  row: List<Block?> = [],
+  was_nested: Bool = false,
+}
+
+Ports is Firmware {
+  fn handle_interrupt(edit cpu: Processor<Ports>) {
+    cpu.firmware.was_nested = is_in_use(cpu.ram)
+    match copy cpu.firmware.job {
+      :receive(count, size) => for _ in 0..count { expect cpu.allocate(size) is not none }
+    }
+  }
+}
+
+// The row is numbered from 1.
+fn numbered(edit cpu: Processor<Ports>, number: Size) -> Block {
+  cpu.firmware.row[number - 1].take() else panic("the block is still held")
+}
+
+fn stock_sizes(cpu: Processor<Ports>) -> List<Size> {
+  cpu.allocator.stock_counts(cpu.ram).map(count => count.blocks)
+}
+
+fn run_handler(edit cpu: Processor<Ports>, level: Level, job: Job) {
+  cpu.firmware.job = job
+  cpu.interrupt(level)
+}
+
+// Ordinary code settles, and the level 1 handler cuts in after its second step.
+fn cut_into_settle(edit cpu: Processor<Ports>, job: Job) {
+  cpu.firmware.job = job
+  cpu.schedule(Interrupt { step: cpu.steps + 2, level: 1 })
+  cpu.settle()
+  expect cpu.firmware.was_nested
+}
+
+fn full_of_packets(memory_size: u32, size: u32) -> Processor<Ports> {
+  plan = StockPlan { level: 1, block_size: size, capacity: 4, minimum: 4 }
+  config = Config { top_level: 2, stocks: [plan], wipe: each(false, true) }
+  var cpu = Processor.new(memory_size, config, Ports {})
+  while cpu.allocate(size) is some(packet) { cpu.firmware.row.push(take packet) }
+  cpu
+}
+
+fn share_packet(edit cpu: Processor<Ports>, number: Size) -> Share {
+  :shared(share) = cpu.share(numbered(edit cpu, number)) else panic("there's room to share")
+  share
+}
+
+test "a stock is refilled from freed packets' rooms, after other packets were shared" {
+  (kib, size, shares) = each((32, 1514, 3), (1024, 1514, 5), (256, 9000, 1))
+  var cpu = full_of_packets(u32(kib * 1024), u32(size))
+  for number in 2..=cpu.firmware.row.size by 2 { cpu.free(numbered(edit cpu, number)) }
+  for index in 0..shares { _ = share_packet(edit cpu, 2 * index + 1) }
+  cut_into_settle(edit cpu, :receive(4, size))
+  expect stock_sizes(cpu) == [4]
+
+  expect cpu.allocate(size) is not none
+  run_handler(edit cpu, 1, :receive(1, size))
+  expect stock_sizes(cpu) == [4]
+}
+
+test "a last release refills a stock from its packet's room" {
+  var cpu = full_of_packets(32 * 1024, 1514)
+  cpu.free(numbered(edit cpu, 2))
+  for number in [4, 6, 8] { _ = share_packet(edit cpu, number) }
+  last = share_packet(edit cpu, 10)
+  cut_into_settle(edit cpu, :receive(4, 1514))
+
+  before = stock_sizes(cpu)[0]
+  cpu.release(take last)
+  expect stock_sizes(cpu) == [before + 1]
+}
