@@ -155,6 +155,42 @@ fn frame_action(edit rng: random.Rng) -> Action {
   if rng.chance(0.5) { :allocate(frame_size(edit rng)) } else { :free(u8(rng.below(256))) }
 }
 
+// The heap is full of packets, so bookkeeping is cut from the rooms of freed ones, and leaves holes
+// that are nearly large enough. The stock's blocks are the packets' size, or a little off it.
+test "the rules hold when packets of one size are shared in a full heap" (seed: u32) {
+  set_time_limit(120s)
+  var rng = random.new(seed)
+  size = u16(rng.between(200, 5000))
+  block_size = u32(size + if rng.chance(0.7) { 0 } else { rng.between(-100, 100) })
+  scenario = Scenario {
+    memory_size: 24 * u32(size),
+    config: Config {
+      top_level: 2,
+      stocks: [StockPlan { level: 1, block_size, capacity: 4, minimum: 4 }],
+      batch: u16(rng.between(1, 8)),
+      wipe: rng.chance(0.3),
+    },
+    setup: List.filled(24, :allocate(size)),
+    scripts: [
+      List.filled_by(100, _ => packet_action(edit rng, size)),
+      List.filled(4, :allocate(size)),
+      List.filled_by(4, _ => packet_action(edit rng, size)),
+    ],
+  }
+
+  expect rig.run(scenario, storm(edit rng, 2, 20, 400)) > 100
+}
+
+fn packet_action(edit rng: random.Rng, size: u16) -> Action {
+  pick = u8(rng.below(256))
+  match rng.below(8) {
+    0 | 1 => :allocate(size)
+    2 | 3 => :sharing(:share, pick)
+    4 => :sharing(:release, pick)
+    else => :free(pick)
+  }
+}
+
 test "the rules hold with the most levels and stocks that there can be" {
   var rng = random.new(1)
   plans = List.filled_by(32, index => StockPlan {

@@ -1,8 +1,8 @@
 // Firmware that makes scripted calls, and panics at the first step that breaks one of the rules. It
 // uses only what a user of the package can, and keeps its own account of who holds what.
 import nestalloc {
-  Address, Area, Block, Census, Config, Level, Share, SharedBlock, StepBounds, StockCount,
-  bookkeeping_size, bytes_of, is_in_use,
+  Address, Allocator, Area, Block, Census, Config, Level, Ram, Share, SharedBlock, StepBounds,
+  StockCount, StockPlan, bookkeeping_size, bytes_of, is_in_use,
 }
 import nestalloc/driver { Firmware, Interrupt, Processor, Step }
 
@@ -328,9 +328,23 @@ fn would_refill(cpu: Processor<Rig>, census: Census) -> Bool {
   })
 }
 
-// A block has a header of 4 bytes. A large one may need the margin that NOTES.md gives.
+// A block has a header of 4 bytes. A large one may need the margin that NOTES.md gives, but if a
+// stock could hold it, a hole is enough when it's as large as such a block leaves.
 fn has_room(census: Census, size: Size) -> Bool {
-  census.largest_free >= if size + 4 <= 256 { size + 4 } else { size + size / 16 + 16 }
+  if census.largest_free < size + 4 { return false }
+  if size + 4 <= 256 or census.largest_free >= size + size / 16 + 16 { return true }
+  plans = census.stocks.map(count => count.plan)
+  plans.any(plan => plan.block_size >= size) and census.largest_free >= room_taken(plans, size)
+}
+
+// How much of the heap a block takes, as measured in a new allocator with those sizes of stock.
+fn room_taken(plans: [StockPlan], size: Size) -> Int {
+  stocks = plans.map(plan => StockPlan { level: 0, block_size: plan.block_size, capacity: 0 })
+  var ram = Ram(u32(2 * size + 2048))
+  allocator = Allocator(edit ram, Config { top_level: 0, stocks }) catch _ { panic("it has room") }
+  before = allocator.census(ram).free_bytes
+  _ = allocator.allocate(edit ram, 0, size)
+  before - allocator.census(ram).free_bytes
 }
 
 fn hold(edit cpu: Processor<Rig>, take block: Block) {
@@ -446,6 +460,10 @@ fn Rig.check_stocks(edit self, level: Level, before: [StockCount], after: [Stock
 fn check_refusal(cpu: Processor<Rig>, call: OpenCall, size: Size) {
   if call.before is some(before) and not call.is_interrupted {
     verify(not has_room(before, size), "an outermost handler was refused what the heap had")
+  }
+
+  if call.level == 0 and not call.is_interrupted {
+    verify(not has_room(cpu.census(), size), "ordinary code was refused what the heap had")
   }
 
   if call.saw_refill { return }
