@@ -14,6 +14,7 @@
 8. Once its last share is released, a block and its bookkeeping are each freed exactly once.
 9. With wiping on, no block is handed out, from the heap, a stock or a loan, with bytes in it that an earlier holder wrote, wherever the interrupts land.
 10. With wiping on, when a call by ordinary code returns, the bytes of every block that was given back before it began, or by it, are gone from memory.
+11. When all packets have a stock's block size, shared or not, a freed packet's room that's still wholly free serves the next refill or outermost request. So once all is settled, no stock is short beside such a room.
 
 ## Other rules that a user would notice
 - An outermost call tries the heap, then its own stocks, and then a loan. Ordinary code may have stocks and may borrow, like any level.
@@ -22,9 +23,10 @@
 - A call takes from the smallest of its own stocks that's large enough. It borrows from the lowest level first. A nested request that's larger than every stock's blocks is refused.
 - A level is idle when it isn't inside a call of the allocator. A handler that was interrupted between two of its calls is idle. So is one that has yet to make a call's first store, or whose outermost call has done its work and is looking whether there's anything to settle.
 - A level doesn't lend during the few steps in which another call is refilling or borrowing from one of its stocks.
-- Stocks are refilled to capacity, highest level first. A refill that the heap has no room for is tried again whenever the heap changes.
+- Stocks are refilled to capacity, highest level first. A refill that the heap has no room for is tried again whenever a block is freed.
 - A loan leaves the lender at least its minimum plus one. The minimum only limits loans, so a stock's own level can empty it.
-- The heap may refuse a request that its largest free block would only just hold, but not if that block is a sixteenth plus 16 bytes larger. It looks only at the first hole of about the right size, so a stock of 1,514-byte blocks can stay empty while a hole of just that size lies behind one of 1,500. Giving all packets one size avoids that.
+- The heap may refuse a request that its largest free block would only just hold, but not if that block is a sixteenth plus 16 bytes larger.
+- Rule 11 holds for any request that some stock's blocks could hold. For a larger one, or with no stocks, the heap looks only at the first hole of about the right size, so it can be refused while a hole of just its size lies behind a slightly smaller one.
 - A request for 0 bytes gets a block of its own. A new block isn't promised to be all zeros, even with wiping on.
 - The allocator's own words may grow from one version to the next, by a small amount that the configuration fixes. So a memory that only just held its stocks may become too small.
 - A block or a share has to go back to the allocator that it came from. Giving it to another isn't reliably caught.

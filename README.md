@@ -60,6 +60,9 @@ Without the driver, make an `Allocator(edit memory, config)`, and call `allocato
 
 demo/main.stet is a router with three handlers. It traces one interrupted call, floods a broadcast frame, and then runs a storm. bench/main.stet times the heap. Build either as in `stet build demo/main.stet -o tmp/demo`.
 
+## Stocks and the heap
+**A freed packet's room serves the next packet of its size,** whether that's for a refill or an outermost request, as long as the room is still wholly free. That holds for any size that some stock's blocks could hold. It costs memory: such a block of over 252 bytes is rounded up by as much as a sixteenth, in the stocks too. With its header, one of 1,514 bytes takes 1,536, and one of 1,536 takes 1,600. A block that's too large for every stock is only rounded to 8 bytes.
+
 ## Sharing a block
 A block can have many holders, at any levels, with nothing copied. This program sends one frame out of five ports, and takes it back to rewrite once they have all finished.
 

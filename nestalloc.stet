@@ -74,6 +74,8 @@ pub type Allocator {
   wipe: Bool,
   // In order of level, and then of block size.
   stocks: List<Stock>,
+  // The most that any stock's blocks have room for.
+  largest_stocked: Size,
   heap: Heap,
 }
   claim is_laid_out(@top_level, @stocks, @heap.start())
@@ -118,13 +120,16 @@ pub fn Allocator.new(edit memory: any Memory, config: Config) -> Allocator fails
   for stock in placed {
     stock.clear(edit memory)
     for _ in 0..stock.plan.capacity {
-      block = main_heap.allocate(edit memory, stock.plan.block_size) else fail :memory_too_small
+      block = main_heap.allocate(edit memory, room_of(stock)) else fail :memory_too_small
       stock.deposit(edit memory, block)
     }
   }
 
-  Allocator { top_level, batch, wipe, stocks: placed, heap: main_heap }
+  largest_stocked = placed.map(room_of).max() else 0
+  Allocator { top_level, batch, wipe, stocks: placed, largest_stocked, heap: main_heap }
 }
+
+fn room_of(stock: Stock) -> Size { heap.rounded(stock.plan.block_size) }
 
 // Returns a block of `size` bytes whose address is a multiple of 8, or none if there's none to be
 // had without waiting. `level` is the caller's own.
@@ -213,19 +218,17 @@ fn defer_free(edit memory: any Memory, level: Level, block: Address) {
 }
 
 fn Allocator.allocate_from_heap(self, edit memory: any Memory, call: Call, size: Size) -> Address? {
-  var found = @heap.allocate(edit memory, size)
-  if found is none and call.level == 0 {
-    // Ordinary code has the time to apply every deferred free before it gives up.
-    while is_unsettled(edit memory) { @settle_batch(edit memory, call) }
-    found = @heap.allocate(edit memory, size)
-  }
+  // A packet is rounded like a stock's blocks, so that its room is sure to serve the next one.
+  room = if size <= @largest_stocked { heap.rounded(size) } else { size }
+  found = @heap.allocate(edit memory, room)
+  if found is not none or call.level > 0 { return found }
 
-  if found is not none { retry_refills(edit memory) }
-  found
+  // Ordinary code has the time to apply every deferred free before it gives up.
+  while is_unsettled(edit memory) { @settle_batch(edit memory, call) }
+  @heap.allocate(edit memory, room)
 }
 
-// Any change to the heap may give a stock the room that it's waiting for. Even an allocation can,
-// by taking the first block of a bin and uncovering a larger one.
+// A free may give a stock the room that it's waiting for.
 fn retry_refills(edit memory: any Memory) {
   if pending.refills(edit memory) != 0 { memory.store(unsettled_word, 1) }
 }

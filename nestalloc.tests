@@ -183,9 +183,9 @@ test "a stock that the heap has no room for doesn't hold up a lower level's" {
 
 const frame_stock = StockPlan { level: 2, block_size: 1514, capacity: 1 }
 
-// Leaves the heap with just two holes, of 1,514 and 1,500 bytes. They share a bin, so the heap
-// finds the larger only once the smaller has gone.
-fn hide_a_hole(allocator: Allocator, edit ram: Ram) {
+// Leaves the heap with just two holes, from blocks of 1,514 and 1,500 bytes. The smaller is freed
+// last, so the heap looks at it first.
+fn leave_two_holes(allocator: Allocator, edit ram: Ram) {
   larger = allocator.allocate(edit ram, 0, 1514) else panic("the heap has room")
   _ = allocator.allocate(edit ram, 0, 8)
   smaller = allocator.allocate(edit ram, 0, 1500) else panic("the heap has room")
@@ -194,23 +194,23 @@ fn hide_a_hole(allocator: Allocator, edit ram: Ram) {
   allocator.free(edit ram, 0, take smaller)
 }
 
-test "a stock is refilled when an allocation uncovers the room for it" {
+test "a smaller block's hole doesn't hide the room for a stock" {
   var ram = Ram(8192)
   allocator = Allocator(edit ram, Config { top_level: 2, stocks: [frame_stock] })
-  hide_a_hole(allocator, edit ram)
+  leave_two_holes(allocator, edit ram)
   nested(allocator, edit ram, (edit inner) => { _ = allocator.allocate(edit inner, 2, 1514) })
   allocator.settle(edit ram, 0)
-  expect stock_sizes(allocator, ram) == [0]
+  expect stock_sizes(allocator, ram) == [1]
 
   expect allocator.allocate(edit ram, each(0..=2), 1500) is not none
   expect stock_sizes(allocator, ram) == [1]
 }
 
-test "a stock is refilled when a lower level's refill uncovers the room for it" {
+test "two stocks of nearly one size are each refilled from one of two holes" {
   var ram = Ram(8192)
   lower = StockPlan { level: 1, block_size: 1500, capacity: 1 }
   allocator = Allocator(edit ram, Config { top_level: 2, stocks: [lower, frame_stock] })
-  hide_a_hole(allocator, edit ram)
+  leave_two_holes(allocator, edit ram)
   nested(allocator, edit ram, (edit inner) => {
     for level in 1..=2 { _ = allocator.allocate(edit inner, level, 1500) }
   })
@@ -219,6 +219,15 @@ test "a stock is refilled when a lower level's refill uncovers the room for it" 
   allocator.settle(edit ram, each(0..=2))
   allocator.settle(edit ram, 0)
   expect stock_sizes(allocator, ram) == [1, 1]
+}
+
+test "a block takes at most a sixteenth more room, and no more if it's too large for the stocks" {
+  var ram = Ram(8192)
+  allocator = Allocator(edit ram, Config { top_level: 2, stocks: [frame_stock] })
+  (size, whole) = (each(9..2000), allocator.census(ram).free_bytes)
+  _ = allocator.allocate(edit ram, 0, size)
+  (taken, least) = (whole - allocator.census(ram).free_bytes, (size + 4).round_up(8))
+  expect if size <= 1532 { least <= taken <= least + least / 16 } else { taken == least }
 }
 
 test "stocks that can't be kept are refused" {

@@ -40,8 +40,7 @@ fn Allocator.settle_batch(self, edit memory: any Memory, call: Call) {
   added_any = @refill_stocks(edit memory, call, edit requested)
   pending.set_refills(edit memory, requested)
 
-  // A refill that's left may have run out of batch, or have had its room uncovered by a later one.
-  // If nothing was added, it has to wait until the heap next changes.
+  // A refill that's left may have run out of batch. If nothing was added, it waits for a free.
   if (added_any and requested != 0) or pending.has_frees(edit memory) {
     memory.store(unsettled_word, 1)
   }
@@ -103,7 +102,7 @@ fn Allocator.add_blocks(
   claim memory.steps() - old memory.steps() <= 32 * result + 4
 
   for added in 0..wanted {
-    block = @heap.allocate(edit memory, stock.plan.block_size) else return added
+    block = @heap.allocate(edit memory, room_of(stock)) else return added
     announce(edit memory, call.activity().reserving(stock.plan.level))
     stock.deposit(edit memory, block)
     announce(edit memory, call.activity())

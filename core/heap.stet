@@ -73,6 +73,13 @@ pub fn Heap.allocate(self, edit memory: any Memory, size: Size) -> Address? {
   found + rest
 }
 
+// Rounds a size up, by at most a sixteenth of its room, so that its span is the least in its bin.
+// Every hole in that bin is then enough, so one that's a little too small can't hide the others.
+pub fn rounded(size: Size) -> Size {
+  span = (size + word_size).round_up(alignment)
+  span.round_up(Int(alignment) << (span >> 8).bit_width()) - word_size
+}
+
 // Frees a block, and merges it with any free neighbors.
 pub fn Heap.free(self, edit memory: any Memory, block: Address) {
   claim memory.steps() - old memory.steps() <= 28
