@@ -1,5 +1,7 @@
 // Stories of wiping on the driver, as a user of the package would write them.
-import nestalloc { Block, Config, Share, StockPlan, bytes_of, is_in_use, shared_bytes }
+import nestalloc {
+  Allocator, Block, Config, Ram, Share, StockPlan, bytes_of, is_in_use, shared_bytes,
+}
 import nestalloc/driver { Firmware, Interrupt, Processor, for_each_schedule }
 
 // What the level 1 handler does. The level 2 handler only settles.
@@ -218,4 +220,29 @@ test "a stock is refilled all through a long wipe" {
 
   cpu.free(take block)
   expect cpu.firmware.was_nested == List.filled(4, true) and traces(cpu) == 0
+}
+
+// The memory as a restart finds it, with a marked block that the old run never gave back.
+fn left_by_old_run(config: Config) -> Ram {
+  var cpu = start(config)
+  _ = filled(edit cpu, 1500)
+  cpu.ram
+}
+
+test "a new allocator leaves no trace of the old run" {
+  var ram = left_by_old_run(Config { ..wiping, wipe: each(true, false) })
+  four = StockPlan { level: 1, block_size: 1536, capacity: 4 }
+  allocator = Allocator(edit ram, each(wiping, Config { ..wiping, stocks: [four] }))
+  expect ram.bytes.count(byte => byte == mark) == 0
+
+  block = try allocator.allocate(edit ram, 0, 1500)
+  expect not bytes_of(ram, block).has(mark)
+}
+
+test "with wiping off, a new allocator leaves the old run's bytes" {
+  var ram = left_by_old_run(Config { ..wiping, wipe: each(true, false) })
+  _ = Allocator(edit ram, Config { top_level: 2 })
+
+  // The free block's last word has its span.
+  expect ram.bytes.count(byte => byte == mark) == 1496
 }
