@@ -246,3 +246,26 @@ test "with wiping off, a new allocator leaves the old run's bytes" {
   // The free block's last word has its span.
   expect ram.bytes.count(byte => byte == mark) == 1496
 }
+
+data AnyStock { level: Int where 0 <= it <= 2, block_size: u8, capacity: u8 where it <= 8 }
+type AnyStocks = List<AnyStock> where it.size <= 4
+
+// An earlier allocator could have given out any word, even where this one has slots for a stock.
+test "with wiping on, a new allocator's memory doesn't depend on what was in it" (
+  stocks: AnyStocks,
+  spare_bytes: u16,
+  old_byte: u8,
+) {
+  plans = stocks.map(stock => StockPlan {
+    level: stock.level,
+    block_size: stock.block_size,
+    capacity: stock.capacity,
+  })
+
+  var unused = Ram(12_000 + u32(spare_bytes))
+  var used = copy unused
+  used.bytes[..unused.bytes.size.round_down(4)].fill(old_byte)
+  _ = Allocator(edit unused, Config { ..wiping, stocks: plans })
+  _ = Allocator(edit used, Config { ..wiping, stocks: plans })
+  expect used.bytes == unused.bytes
+}
