@@ -12,7 +12,7 @@
 6. A stock that was drawn on is filled again, as soon as the journals are settled and the heap has room.
 7. While any share of a block is held, its bytes don't change and go to nobody else, wherever the interrupts land.
 8. Once its last share is released, a block and its bookkeeping are each freed exactly once.
-9. With wiping on, no block is handed out, from the heap, a stock or a loan, with bytes in it that an earlier holder wrote, wherever the interrupts land.
+9. With wiping on, no block is handed out, from the heap, a stock or a loan, with bytes in it that an earlier holder wrote, wherever the interrupts land, and even if that was before a restart.
 10. With wiping on, when a call by ordinary code returns, the bytes of every block that was given back before it began, or by it, are gone from memory.
 11. When all packets have a stock's block size, shared or not, a freed packet's room that's still wholly free serves the next refill or outermost request. So once all is settled, no stock is short beside such a room.
 
@@ -46,4 +46,4 @@
 - A block takes no more memory than with wiping off.
 - Every free of a block is deferred, even the outermost call's own, which waits behind the earlier ones. The census counts it as deferred until the block is all wiped.
 - Each 256 bytes of a block, or part of that, count as one free toward a batch. Bookkeeping holds nothing that a holder wrote, so it isn't wiped, and is freed as with wiping off.
-- What was in the memory before the allocator was made isn't wiped.
+- With wiping off, a new allocator writes only its own words, and leaves whatever else was in the memory.

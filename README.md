@@ -122,7 +122,7 @@ fn main() {
 ```
 
 A free or a last release then wipes every byte that the holder could write. They become zeros, except where the allocator keeps words of its own, so a new block still isn't promised to be all zeros.
-- No block is handed out with an earlier holder's bytes in it.
+- No block is handed out with an earlier holder's bytes in it, even after a restart. A new allocator clears the whole memory, whatever used it before.
 - When a call by ordinary code returns, every block that was given back before it began, or by it, is wiped.
 - **A handler's call may return before its block is wiped,** since its steps have to stay bounded. Every free is deferred, and each 256 bytes, or part of that, count as one free toward a `batch`. So with the default batch, an outermost handler wipes up to 2,048 bytes, oldest block first. A nested one leaves it all to the outermost call.
 
@@ -130,6 +130,7 @@ A free or a last release then wipes every byte that the holder could write. They
 |-|-|
 | Memory | Nothing, either in a block or in the allocator's own words. But a block's room can't be used until it's all wiped. |
 | Steps in all | One for each 4 bytes that the holder asked for, 3 for each 256, and those of deferring the free and of the batches that it takes. Ordinary code frees 1,500 bytes in about 450 steps, where it takes about 30 with wiping off. |
+| Making the allocator | One more step for each 4 bytes of the memory. |
 | A nested handler's bound | At most 1 more step, for a block of any size. |
 | An outermost handler's bound | The same, plus 66 × `batch`. |
 | Stocks | Handlers are nested more often, since the outermost call is longer, so stocks may need to be larger. They're refilled after each batch of a long wipe. |

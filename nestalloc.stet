@@ -14,7 +14,7 @@ import ./core/backlog { Backlog, backlog_size }
 import ./core/bookkeeping { Bookkeeping }
 import ./core/heap { Heap }
 import ./core/journal { Journal, StockSet, journal_size, max_stocks }
-import ./core/memory as words { word_size }
+import ./core/memory as words { clear_words, word_size }
 import ./core/roster { Roster }
 import ./core/stock as stocks { Stock }
 import ./core/wiping
@@ -33,8 +33,8 @@ pub data Config {
   // How many deferred frees a handler applies, and how many blocks it puts in stocks, before it
   // leaves the rest to a later call.
   batch: Batch = 8,
-  // Whether a block is wiped when it's given back. Each 256 bytes of it then count as one free
-  // toward a batch.
+  // Whether a block is wiped when it's given back, and the whole memory when the allocator is made.
+  // Each 256 bytes of a block then count as one free toward a batch.
   wipe: Bool = false,
 }
 
@@ -109,6 +109,11 @@ pub fn Allocator.new(edit memory: any Memory, config: Config) -> Allocator fails
     stock = Stock(plan, next)
     placed.push(stock)
     next = stock.end()
+  }
+
+  // An earlier allocator, with any layout, may have had blocks anywhere in this memory.
+  if wipe {
+    clear_words(edit memory, 0, memory.size().round_down(word_size))
   }
 
   main_heap = Heap.new(edit memory, next) else fail :memory_too_small
