@@ -2,8 +2,8 @@
 import nestalloc { Block, Config, Level, Share, StockPlan, is_in_use }
 import nestalloc/driver { Firmware, Interrupt, Processor }
 
-// What a handler does. It keeps the blocks that it receives.
-type Job = receive(Size, Size)
+// What a handler does. It keeps the blocks that it receives, and frees those of the row by number.
+type Job = receive(Size, Size) | free(List<Size>)
 
 type Ports {
   job: Job = :receive(0, 0),
@@ -17,6 +17,7 @@ Ports is Firmware {
     cpu.firmware.was_nested = is_in_use(cpu.ram)
     match copy cpu.firmware.job {
       :receive(count, size) => for _ in 0..count { expect cpu.allocate(size) is not none }
+      :free(numbers) => for number in numbers { cpu.free(numbered(edit cpu, number)) }
     }
   }
 }
@@ -79,4 +80,41 @@ test "a last release refills a stock from its packet's room" {
   before = stock_sizes(cpu)[0]
   cpu.release(take last)
   expect stock_sizes(cpu) == [before + 1]
+}
+
+const four_small = StockPlan { level: 1, block_size: 128, capacity: 4, minimum: 4 }
+const one_large = StockPlan { level: 2, block_size: 1536, capacity: 1, minimum: 1 }
+
+// Ordinary code allocates a row of blocks, and then all the rest of the heap.
+fn full_with_row(config: Config, sizes: [Size]) -> Processor<Ports> {
+  var cpu = Processor.new(32 * 1024, config, Ports {})
+  for size in sizes {
+    block = cpu.allocate(size) else panic("the heap has room for the row")
+    cpu.firmware.row.push(take block)
+  }
+
+  while cpu.allocate(8) is not none {}
+  cpu
+}
+
+fn empty_stock(edit cpu: Processor<Ports>, plan: StockPlan) {
+  run_handler(edit cpu, plan.level, :receive(plan.capacity, plan.block_size))
+}
+
+// Both stocks are empty, and a row of twelve blocks has the room for either.
+fn contest(batch: u16) -> Processor<Ports> {
+  config = Config { top_level: 2, stocks: [four_small, one_large], batch, wipe: each(false, true) }
+  var cpu = full_with_row(config, List.filled(12, 128))
+  for plan in config.stocks { empty_stock(edit cpu, plan) }
+  expect stock_sizes(cpu) == [0, 0]
+  cpu
+}
+
+fn first(count: Size) -> List<Size> { List.filled_by(count, index => index + 1) }
+
+test "the highest level gets the room that several frees make, and a lower one what it can't use" {
+  var cpu = contest(each(1, 8, 12))
+  (count, refilled) = each((12, [0, 1]), (11, [4, 0]))
+  cut_into_settle(edit cpu, :free(first(count)))
+  expect stock_sizes(cpu) == refilled
 }
