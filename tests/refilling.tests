@@ -1,23 +1,27 @@
 // Stories of refills in a full heap, on the driver, as a user of the package would write them.
 import nestalloc { Block, Config, Level, Share, StockPlan, is_in_use }
+import random
 import nestalloc/driver { Firmware, Interrupt, Processor }
 
 // What a handler does. It keeps the blocks that it receives, and frees those of the row by number.
-type Job = receive(Size, Size) | free(List<Size>)
+type Job = receive(Size, Size) | free(List<Size>) | settle
 
 type Ports {
-  job: Job = :receive(0, 0),
+  // The jobs of levels 1 and 2.
+  jobs: List<Job> = [:settle, :settle],
   // The blocks that ordinary code allocated in a row, until each is given up.
   row: List<Block?> = [],
+  // Whether the level 1 handler was nested when it last ran.
   was_nested: Bool = false,
 }
 
 Ports is Firmware {
   fn handle_interrupt(edit cpu: Processor<Ports>) {
-    cpu.firmware.was_nested = is_in_use(cpu.ram)
-    match copy cpu.firmware.job {
+    if cpu.level == 1 { cpu.firmware.was_nested = is_in_use(cpu.ram) }
+    match copy cpu.firmware.jobs[cpu.level - 1] {
       :receive(count, size) => for _ in 0..count { expect cpu.allocate(size) is not none }
       :free(numbers) => for number in numbers { cpu.free(numbered(edit cpu, number)) }
+      :settle => cpu.settle()
     }
   }
 }
@@ -32,13 +36,13 @@ fn stock_sizes(cpu: Processor<Ports>) -> List<Size> {
 }
 
 fn run_handler(edit cpu: Processor<Ports>, level: Level, job: Job) {
-  cpu.firmware.job = job
+  cpu.firmware.jobs[level - 1] = job
   cpu.interrupt(level)
 }
 
 // Ordinary code settles, and the level 1 handler cuts in after its second step.
 fn cut_into_settle(edit cpu: Processor<Ports>, job: Job) {
-  cpu.firmware.job = job
+  cpu.firmware.jobs[0] = job
   cpu.schedule(Interrupt { step: cpu.steps + 2, level: 1 })
   cpu.settle()
   expect cpu.firmware.was_nested
@@ -102,8 +106,8 @@ fn empty_stock(edit cpu: Processor<Ports>, plan: StockPlan) {
 }
 
 // Both stocks are empty, and a row of twelve blocks has the room for either.
-fn contest(batch: u16) -> Processor<Ports> {
-  config = Config { top_level: 2, stocks: [four_small, one_large], batch, wipe: each(false, true) }
+fn contest(batch: u16, wipe: Bool) -> Processor<Ports> {
+  config = Config { top_level: 2, stocks: [four_small, one_large], batch, wipe }
   var cpu = full_with_row(config, List.filled(12, 128))
   for plan in config.stocks { empty_stock(edit cpu, plan) }
   expect stock_sizes(cpu) == [0, 0]
@@ -113,8 +117,59 @@ fn contest(batch: u16) -> Processor<Ports> {
 fn first(count: Size) -> List<Size> { List.filled_by(count, index => index + 1) }
 
 test "the highest level gets the room that several frees make, and a lower one what it can't use" {
-  var cpu = contest(each(1, 8, 12))
+  var cpu = contest(each(1, 8, 12), each(false, true))
   (count, refilled) = each((12, [0, 1]), (11, [4, 0]))
   cut_into_settle(edit cpu, :free(first(count)))
   expect stock_sizes(cpu) == refilled
+}
+
+fn land_level_2(edit cpu: Processor<Ports>, steps_from_now: Size, job: Job) {
+  cpu.firmware.jobs[1] = job
+  cpu.schedule(Interrupt { step: cpu.steps + steps_from_now, level: 2 })
+}
+
+test "a handler that lands anywhere in the settling doesn't give that room to a lower level" {
+  set_time_limit(120s)
+  wipe = each(false, true)
+  for step in 2..Int.max_value() {
+    var cpu = contest(8, wipe)
+    start = cpu.steps
+    land_level_2(edit cpu, step, :settle)
+    cut_into_settle(edit cpu, :free(first(12)))
+    expect stock_sizes(cpu) == [0, 1]
+    if cpu.steps <= start + step { break }
+  }
+}
+
+// The first six take more than 130 steps to defer and apply.
+test "frees that come while others are being settled count toward the same room" {
+  var cpu = contest(each(1, 12), each(false, true))
+  land_level_2(edit cpu, each(2..130), :free(first(12)[6..]))
+  cut_into_settle(edit cpu, :free(first(6)))
+  expect stock_sizes(cpu) == [0, 1]
+}
+
+// Any blocks of a row are freed, in any order. What the highest level should get is measured in a
+// twin, where all the room is there before any stock is drawn on.
+test "the highest level gets as much as if the frees had all been applied first" (seed: u32) {
+  var rng = random.new(seed)
+  high = StockPlan { ..one_large, block_size: u32(rng.between(300, 1536)), capacity: 3, minimum: 3 }
+  low = StockPlan { ..four_small, block_size: u32(rng.between(16, 200)) }
+  batch = u16(rng.between(1, 12))
+  config = Config { top_level: 2, stocks: [low, high], batch, wipe: rng.chance(0.5) }
+  sizes: List<Size> = List.filled_by(rng.between(4, 24), _ => rng.between(8, 500))
+  var freed = first(sizes.size).filter(_ => rng.chance(0.9))
+  rng.shuffle(edit freed)
+
+  var twin = full_with_row(config, sizes)
+  run_handler(edit twin, 1, :free(freed))
+  twin.settle()
+  land_level_2(edit twin, 2, :receive(high.capacity, high.block_size))
+  twin.settle()
+
+  var cpu = full_with_row(config, sizes)
+  for plan in config.stocks { empty_stock(edit cpu, plan) }
+  cut_into_settle(edit cpu, :free(freed))
+  expect stock_sizes(cpu)[1] == stock_sizes(twin)[1]
+  expect stock_sizes(cpu)[0] == low.capacity or cpu.census().largest_free < low.block_size + 4
 }
