@@ -23,7 +23,8 @@
 - A call takes from the smallest of its own stocks that's large enough. It borrows from the lowest level first. A nested request that's larger than every stock's blocks is refused.
 - A level is idle when it isn't inside a call of the allocator. A handler that was interrupted between two of its calls is idle. So is one that has yet to make a call's first store, or whose outermost call has done its work and is looking whether there's anything to settle.
 - A level doesn't lend during the few steps in which another call is refilling or borrowing from one of its stocks.
-- Stocks are refilled to capacity, highest level first. A refill that the heap has no room for is tried again whenever a block is freed.
+- Stocks are refilled to capacity, highest level first, and a level's largest blocks first. A refill that the heap has no room for is tried again whenever a block is freed.
+- Ordinary code can't tell whether the waiting frees will make room for a stock. So if the heap can't fill one, and a later one is short too, they both wait until the journals and the backlog are empty. That can be for the whole of a long wipe, or of a storm that keeps ordinary code in its call.
 - A loan leaves the lender at least its minimum plus one. The minimum only limits loans, so a stock's own level can empty it.
 - The heap may refuse a request that its largest free block would only just hold, but not if that block is a sixteenth plus 16 bytes larger.
 - Rule 11 holds for any request that some stock's blocks could hold. For a larger one, or with no stocks, the heap looks only at the first hole of about the right size, so it can be refused while a hole of just its size lies behind a slightly smaller one.

@@ -63,6 +63,11 @@ demo/main.stet is a router with three handlers. It traces one interrupted call, 
 ## Stocks and the heap
 **A freed packet's room serves the next packet of its size,** whether that's for a refill or an outermost request, as long as the room is still wholly free. That holds for any size that some stock's blocks could hold. It costs memory: such a block of over 252 bytes is rounded up by as much as a sixteenth, in the stocks too. With its header, one of 1,514 bytes takes 1,536, and one of 1,536 takes 1,600. A block that's too large for every stock is only rounded to 8 bytes.
 
+**When ordinary code settles frees that were waiting together, the highest level has first call on the room that they make together,** whatever the batch. Lower levels get what it can't use.
+- Stocks are still refilled after each batch, while the heap can fill them. But if it can't fill one, and a lower one is short too, both wait until all the frees have been applied.
+- A handler that's the outermost call can't wait for that. It refills the stocks, highest level first, from whatever its one batch has freed.
+- This costs handlers no steps. With two or more stocks, each call by ordinary code takes one more. When several are short, it also takes 2 for each, and a few for each hole that it counts, of which there are at most as many as the stock lacks blocks.
+
 ## Sharing a block
 A block can have many holders, at any levels, with nothing copied. This program sends one frame out of five ports, and takes it back to rewrite once they have all finished.
 
@@ -133,7 +138,7 @@ A free or a last release then wipes every byte that the holder could write. They
 | Making the allocator | One more step for each 4 bytes of the memory. |
 | A nested handler's bound | At most 1 more step, for a block of any size. |
 | An outermost handler's bound | The same, plus 66 × `batch`. |
-| Stocks | Handlers are nested more often, since the outermost call is longer, so stocks may need to be larger. They're refilled after each batch of a long wipe. |
+| Stocks | Handlers are nested more often, since the outermost call is longer, so stocks may need to be larger. They're refilled after each batch of a long wipe, unless they're competing for room. |
 
 If handlers give back more than their batches wipe, the rest waits, and requests may be refused meanwhile. Call `settle` from the idle loop, or raise `batch`.
 

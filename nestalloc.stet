@@ -229,7 +229,7 @@ fn Allocator.allocate_from_heap(self, edit memory: any Memory, call: Call, size:
   if found is not none or call.level > 0 { return found }
 
   // Ordinary code has the time to apply every deferred free before it gives up.
-  while is_unsettled(edit memory) { @settle_batch(edit memory, call) }
+  @settle_all(edit memory, call)
   @heap.allocate(edit memory, room)
 }
 

@@ -6,6 +6,7 @@ fn Allocator.leave(self, edit memory: any Memory, call: Call) {
     memory.steps() - old memory.steps() <= if call.is_outermost() { 4 + @batch_steps() } else { 1 }
   }
 
+  @settle_without_a_break(edit memory, call)
   announce(edit memory, call.interrupted)
   if not call.is_outermost() { return }
 
@@ -15,6 +16,7 @@ fn Allocator.leave(self, edit memory: any Memory, call: Call) {
   while is_unsettled(edit memory) {
     announce(edit memory, call.activity())
     @settle_batch(edit memory, call)
+    @settle_without_a_break(edit memory, call)
     announce(edit memory, quiet)
 
     // Higher levels could keep a handler here for ever.
@@ -22,10 +24,20 @@ fn Allocator.leave(self, edit memory: any Memory, call: Call) {
   }
 }
 
+// Where stocks can compete for room, ordinary code keeps the heap from one batch to the next. A
+// handler that took over would refill them all from what had been freed so far.
+fn Allocator.settle_without_a_break(self, edit memory: any Memory, call: Call) {
+  if call.level == 0 and @stocks.size > 1 { @settle_all(edit memory, call) }
+}
+
+fn Allocator.settle_all(self, edit memory: any Memory, call: Call) {
+  while is_unsettled(edit memory) { @settle_batch(edit memory, call) }
+}
+
 fn is_unsettled(edit memory: any Memory) -> Bool { memory.load(unsettled_word) != 0 }
 
 fn Allocator.settle_batch(self, edit memory: any Memory, call: Call) {
-  claim memory.steps() - old memory.steps() <= @batch_steps()
+  claim if call.level > 0 { memory.steps() - old memory.steps() <= @batch_steps() }
 
   // This is cleared first, so that an entry which the loop below misses sets it again.
   memory.store(unsettled_word, 0)
@@ -73,21 +85,40 @@ fn Allocator.refill_stocks(
   call: Call,
   edit requested: StockSet,
 ) -> Bool {
-  claim memory.steps() - old memory.steps() <= 6 * @stocks.size + 32 * Int(@batch)
+  claim if call.level > 0 {
+    memory.steps() - old memory.steps() <= 6 * @stocks.size + 32 * Int(@batch)
+  }
 
   var allowance = Int(@batch)
   for index, stock in reverse @stocks {
-    invariant memory.steps() - old memory.steps()
-      <= 6 * (@stocks.size - index) + 32 * (@batch - allowance)
+    invariant if call.level > 0 {
+      memory.steps() - old memory.steps() <= 6 * (@stocks.size - index) + 32 * (@batch - allowance)
+    }
 
     if (requested & stock_bit(index)) == 0 { continue }
     shortfall = stock.shortfall(edit memory)
+    has_rivals = (requested & (stock_bit(index) - 1)) != 0
+    if call.level == 0 and has_rivals and @needs_more_frees(edit memory, stock, shortfall) { break }
+
     added = @add_blocks(edit memory, call, stock, min(Int(shortfall), allowance))
     if added == shortfall { requested ^= stock_bit(index) }
     allowance -= added
   }
 
   allowance < @batch
+}
+
+// Whether the heap can't fill a stock yet, but may after the frees that are in the backlog or have
+// just been journaled. Until then, any block that's cut could spoil the room that they make
+// together, even one for this stock.
+fn Allocator.needs_more_frees(
+  self,
+  edit memory: any Memory,
+  stock: Stock,
+  shortfall: Size,
+) -> Bool {
+  (pending.has_frees(edit memory) or is_unsettled(edit memory))
+    and not @heap.has_room(edit memory, room_of(stock), shortfall)
 }
 
 // Returns how many blocks the heap had room for.
@@ -111,7 +142,7 @@ fn Allocator.add_blocks(
   wanted
 }
 
-// The most steps that settle_batch takes. It's 13 to collect a journal, 6 to find that a stock
+// The most steps that a handler's batch takes. It's 13 to collect a journal, 6 to find that a stock
 // can't be refilled, 37 to apply a free, and 32 to put a block in a stock.
 fn Allocator.batch_steps(self) -> Int {
   5 + 13 * (@top_level + 1) + 6 * @stocks.size + (37 + 32) * Int(@batch) + @wiping_steps()

@@ -80,6 +80,27 @@ pub fn rounded(size: Size) -> Size {
   span.round_up(Int(alignment) << (span >> 8).bit_width()) - word_size
 }
 
+// Whether `count` blocks of a rounded size could all be allocated. It changes nothing, and looks at
+// no more than that many holes.
+pub fn Heap.has_room(self, edit memory: any Memory, size: Size, count: Size) -> Bool {
+  if size > @capacity() { return count == 0 }
+  needed = max(u32(size) + word_size, min_span)
+
+  var found = 0, next_bin = bin_of(needed), hole = no_block
+  for _ in 0..count {
+    if hole == no_block {
+      bin = @first_filled_bin(edit memory, next_bin) else return false
+      (hole, next_bin) = (memory.load(@head_of(bin)), bin + 1)
+    }
+
+    found += span_in(memory.load(header_of(hole))) / needed
+    if found >= count { break }
+    hole = memory.load(hole)
+  }
+
+  true
+}
+
 // Frees a block, and merges it with any free neighbors.
 pub fn Heap.free(self, edit memory: any Memory, block: Address) {
   claim memory.steps() - old memory.steps() <= 28

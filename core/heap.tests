@@ -62,6 +62,25 @@ fn allocate_checked(heap: Heap, edit ram: Ram, edit held: List<Held>, size: Size
   held.push(Held { address, size })
 }
 
+test "the heap has room for just as many blocks of a rounded size as it then gives" (
+  sizes: List<u8>,
+  wanted: u8,
+) {
+  var ram = Ram(16_384), blocks = List<Address>()
+  heap = Heap.new(edit ram, 4) else panic("16 KB is enough")
+  for size in sizes {
+    if heap.allocate(edit ram, Int(size) * 13) is some(block) { blocks.push(block) }
+  }
+
+  for index in 0..blocks.size by 2 { heap.free(edit ram, blocks[index]) }
+
+  size = rounded(Int(wanted) * 11)
+  var trial = copy ram, count = 0
+  while heap.allocate(edit trial, size) is not none { count += 1 }
+  expect heap.has_room(edit ram, size, count) and not heap.has_room(edit ram, size, count + 1)
+  expect not heap.has_room(edit ram, rounded(1 << 32), 1)
+}
+
 test "a full heap reuses a hole of exactly the size that's asked for" {
   var ram = Ram(16_384), blocks = List<Address>()
   heap = Heap.new(edit ram, 4) else panic("16 KB is enough")
