@@ -30,6 +30,8 @@ data OpenCall {
   bookkeeping: Address?,
   // The activity word as the call began, which it has to put back.
   found: u32,
+  // How many steps had been taken, at all levels, when it began.
+  began_at: Size,
   // The census as a handler's call began, if one could be taken.
   before: Census?,
   is_interrupted: Bool = false,
@@ -52,6 +54,17 @@ data OpenCall {
 // working on counts as one, and has no bookkeeping yet.
 data Account { address: Address, size: u32, shares: Size = 1, bookkeeping: Address? = none }
 
+// A block that has been given back, and still has `left` words of its holder's from `start` on.
+data Unwiped {
+  start: Address,
+  end: Address,
+  left: Size,
+  level: Level,
+  // When the call that gave it back began, if that was the outermost, and when it returned.
+  outermost_from: Size?,
+  returned_at: Size? = none,
+}
+
 type Rig {
   scripts: List<List<Action>>,
   batch: Size,
@@ -65,6 +78,8 @@ type Rig {
   enrolled: List<Address> = [],
   // With wiping on, the words that a holder has written in, and the allocator hasn't since.
   written: Set<Address> = Set(),
+  // In the order that they were given back.
+  unwiped: List<Unwiped> = [],
   calls: List<OpenCall> = [],
   // The level that stored to a stock in the last step, and the counts from before that step.
   stock_change: (Level, List<StockCount>)? = none,
@@ -122,6 +137,7 @@ Rig is Firmware {
     cpu.firmware.check_step(step, area)
     if step is :store(address, _) and cpu.firmware.written.swap_remove(address) {
       cpu.firmware.calls[cpu.firmware.calls.size - 1].wiped += 1
+      cpu.firmware.check_order(address)
     }
 
     if area is :stock(_) and step is :load(address) {
@@ -263,6 +279,7 @@ fn begin_call(
     sharing,
     bookkeeping,
     found: cpu.ram.word(0),
+    began_at: cpu.steps,
     before,
   })
 }
@@ -270,6 +287,10 @@ fn begin_call(
 fn end_call(edit cpu: Processor<Rig>) -> OpenCall {
   call = cpu.firmware.calls.pop() else panic("a call was begun")
   verify(cpu.ram.word(0) == call.found, "a call returned without leaving")
+  for edit block in cpu.firmware.unwiped {
+    if block.level == call.level and block.returned_at is none { block.returned_at = cpu.steps }
+  }
+
   if call.level > 0 {
     bounds = bounds_of(cpu, call)
     bound = if call.is_owner { bounds.outermost } else { bounds.nested }
@@ -360,6 +381,35 @@ fn Rig.check_clean(edit self, block: Block) {
     verify(not @written.has(word), "a block was handed out with an earlier holder's bytes")
     @written.add(word)
   }
+}
+
+// Follows a store over a holder's word. Giving a block back takes its first two, and the others
+// mustn't be wiped while a block that's due earlier has any left.
+fn Rig.check_order(edit self, address: Address) {
+  if address == @calls[@calls.size - 1].freeing { return @note_unwiped(address + 8) }
+  index = @unwiped.find_where(block => block.start <= address < block.end) else return
+  Unwiped { level, outermost_from, .. } = @unwiped[index]
+  for earlier in @unwiped[..index] {
+    verify(earlier.level != level, "a level's blocks were wiped out of order")
+    verify(
+      not (outermost_from is some(began) and earlier.returned_at is some(ended) and ended <= began),
+      "an outermost call's block was wiped before one whose free had returned",
+    )
+  }
+
+  @unwiped[index].left -= 1
+  @unwiped.retain(block => block.left > 0)
+}
+
+// The next block's header ends the run of written words.
+fn Rig.note_unwiped(edit self, start: Address) {
+  var end = start
+  while @written.has(end) { end += 4 }
+  if end == start { return }
+
+  OpenCall { level, found, began_at, .. } = @calls[@calls.size - 1]
+  outermost_from: Size? = if found == 0 { began_at } else { none }
+  @unwiped.push(Unwiped { start, end, left: (end - start) / 4, level, outermost_from })
 }
 
 // Whether a holder's word is left anywhere but in the blocks that are held or shared.
