@@ -1,7 +1,7 @@
 # Notes
 
 ## Open questions
-- **May a handler's call return before its block is wiped?** The ticket has a block of any size wiped "when it's given back", at any level, but a handler that wiped it all would have no bound apart from the block's size (rule 2). So it's taken that it may: the wipe is deferred with the free, a handler does one batch of it, and rules 9 and 10 say when it has to be done. Until then, the bytes are still in memory and their room can't be used.
+None.
 
 ## Rules that must always hold
 1. No byte belongs to two blocks at once, and the allocator never writes in a block that somebody holds, wherever the interrupts land.
@@ -45,6 +45,6 @@
 - Wiping is off unless the configuration turns it on.
 - A free or a last release wipes every byte that the holder could write, which is the size that it asked for. They become zeros, except where the allocator keeps words of its own. Sharing, taking back and any other release wipe nothing of the block.
 - A block takes no more memory than with wiping off.
-- Every free of a block is deferred, even the outermost call's own, which waits behind the earlier ones. The census counts it as deferred until the block is all wiped.
+- Every free of a block is deferred, even the outermost call's own. The census counts it as deferred until the block is all wiped.
 - Each 256 bytes of a block, or part of that, count as one free toward a batch. Bookkeeping holds nothing that a holder wrote, so it isn't wiped, and is freed as with wiping off.
 - With wiping off, a new allocator writes only its own words, and leaves whatever else was in the memory.

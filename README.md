@@ -129,7 +129,9 @@ fn main() {
 A free or a last release then wipes every byte that the holder could write. They become zeros, except where the allocator keeps words of its own, so a new block still isn't promised to be all zeros.
 - No block is handed out with an earlier holder's bytes in it, even after a restart. A new allocator clears the whole memory, whatever used it before.
 - When a call by ordinary code returns, every block that was given back before it began, or by it, is wiped.
-- **A handler's call may return before its block is wiped,** since its steps have to stay bounded. Every free is deferred, and each 256 bytes, or part of that, count as one free toward a `batch`. So with the default batch, an outermost handler wipes up to 2,048 bytes, oldest block first. A nested one leaves it all to the outermost call.
+- **A handler's call may return before its block is wiped,** since its steps have to stay bounded. Every free is deferred, and each 256 bytes, or part of that, count as one free toward a `batch`. So with the default batch, an outermost handler wipes up to 2,048 bytes. A nested one leaves it all to the outermost call.
+- One level's blocks are wiped in the order that it gave them back. An outermost call's own block comes after every block whose free or last release had returned before that call began.
+- Any other two blocks are wiped in the order that they're collected from the journals, and of those collected together, the lowest level's go first. The outermost call collects before it gives back its own block, and before each batch.
 
 | What it costs | With wiping on |
 |-|-|
@@ -137,7 +139,7 @@ A free or a last release then wipes every byte that the holder could write. They
 | Steps in all | One for each 4 bytes that the holder asked for, 3 for each 256, and those of deferring the free and of the batches that it takes. Ordinary code frees 1,500 bytes in about 450 steps, where it takes about 30 with wiping off. |
 | Making the allocator | One more step for each 4 bytes of the memory. |
 | A nested handler's bound | At most 1 more step, for a block of any size. |
-| An outermost handler's bound | The same, plus 66 × `batch`. |
+| An outermost handler's bound | The same, plus 66 × `batch`, plus at most 13 × levels to put the earlier frees ahead of its own. |
 | Stocks | Handlers are nested more often, since the outermost call is longer, so stocks may need to be larger. They're refilled after each batch of a long wipe, unless they're competing for room. |
 
 If handlers give back more than their batches wipe, the rest waits, and requests may be refused meanwhile. Call `settle` from the idle loop, or raise `batch`.
@@ -151,7 +153,7 @@ A *step* is the load or store of one 32-bit word. The allocator has no other cha
 - **Each level counts the shares that it adds and releases** in a word of its own, and a release that finds their sum at 0 frees the block (core/tally.stet). The census finds shared blocks through a roster (core/roster.stet).
 - **A block that's being wiped stays at the front of the deferred frees,** and its second word says how much is left (core/wiping.stet). It reaches the heap only when that's 0, so the heap and the stocks have only clean blocks.
 
-These are the most steps that a handler's call takes. *Drawing* is 2 for each of its level's stocks and 7 for each other stock. *Settling* is 13 × levels + 6 × stocks + 69 × `batch`. With wiping on, settling is 66 × `batch` more, and drawing and a nested `release` are each 1 more.
+These are the most steps that a handler's call takes. *Drawing* is 2 for each of its level's stocks and 7 for each other stock. *Settling* is 13 × levels + 6 × stocks + 69 × `batch`. With wiping on, settling is 66 × `batch` more, drawing and a nested `release` are each 1 more, and every outermost call but `add_share` and `take_back` is 13 × levels more.
 
 | The call | Nested | Outermost |
 |-|-|-|

@@ -168,7 +168,7 @@ pub fn Allocator.step_bounds(self, level: Level) -> StepBounds {
 
   own = own_stocks(@stocks, level)
   nested = 9 + 2 * own + 7 * (@stocks.size - own) + Int(@wipe)
-  StepBounds { nested, outermost: nested + 27 + @batch_steps() }
+  StepBounds { nested, outermost: nested + 27 + @ordering_steps() + @batch_steps() }
 }
 
 fn own_stocks(all: [Stock], level: Level) -> Size { all.count(stock => stock.plan.level == level) }
@@ -201,6 +201,11 @@ fn Allocator.find_block(self, edit memory: any Memory, call: Call, size: Size) -
 // left to the batches. Ordinary code then refills the stocks as it goes, too.
 fn Allocator.free_block(self, edit memory: any Memory, call: Call, block: Address, size: u32) {
   if @wipe {
+    // The frees that have already returned go first, whichever journals they're in.
+    if call.is_outermost() and is_unsettled(edit memory) {
+      pending.set_refills(edit memory, @collect_journals(edit memory))
+    }
+
     wiping.begin(edit memory, block, size)
     defer_free(edit memory, call.level, block)
   } else {

@@ -297,11 +297,11 @@ test "the step bounds follow from the configuration alone" {
 test "with wiping on, the step bounds still follow from the configuration alone" {
   var ram = Ram(u32(each(4096, 1 << 20)))
   allocator = Allocator(edit ram, Config { ..lenders, wipe: true })
-  expect allocator.step_bounds(1) == StepBounds { nested: 19, outermost: 1195 }
+  expect allocator.step_bounds(1) == StepBounds { nested: 19, outermost: 1247 }
   expect allocator.sharing_bounds(1) == SharingBounds {
-    share: StepBounds { nested: 31, outermost: 1207 },
+    share: StepBounds { nested: 31, outermost: 1259 },
     add_share: StepBounds { nested: 6, outermost: 1158 },
-    release: StepBounds { nested: 25, outermost: 1230 },
+    release: StepBounds { nested: 25, outermost: 1282 },
     take_back: StepBounds { nested: 15, outermost: 1197 },
   }
 }

@@ -51,8 +51,9 @@ internal fn Allocator.any_route(self, edit memory: Unruly, level: Level, take re
   claim never uses Tally.start except [Allocator.share]
   claim never uses Tally.add except [Allocator.add_share]
   claim never uses Tally.release except [Allocator.release]
-  claim never uses Journal.collect except [Allocator.settle_batch]
-  claim never uses Backlog.add_frees except [Allocator.settle_batch]
+  claim never uses Allocator.collect_journals except [Allocator.free_block, Allocator.settle_batch]
+  claim never uses Journal.collect except [Allocator.collect_journals]
+  claim never uses Backlog.add_frees except [Allocator.collect_journals]
   claim never uses Backlog.next_free except [Allocator.settle_batch]
   claim never uses Backlog.remove except [Allocator.settle_batch]
   claim never uses Journal.clear
@@ -132,10 +133,7 @@ spec fn block_of(entry: Address) -> Address {
   if entry % 8 == 4 { entry - 4 } else { entry }
 }
 
-internal fn Allocator.any_batch(self, edit memory: Unruly, call: Call) {
-  // The activity word shows the call all through a batch.
-  claim before announce<Unruly>(_, now) { has_bit32(now.word, call.level) }
-
+internal fn Allocator.any_collection(self, edit memory: Unruly) {
   // What's collected from a journal goes into the backlog, once.
   claim after Journal.collect<Unruly> returned some(entries) {
     Backlog.add_frees<Unruly>(frees: entries.frees) called
@@ -147,6 +145,13 @@ internal fn Allocator.any_batch(self, edit memory: Unruly, call: Call) {
 
   claim Backlog.add_frees<Unruly>.calls.size
     == Journal.collect<Unruly>.calls.count(each => each.result is some(some(_)))
+
+  _ = @collect_journals(edit memory)
+}
+
+internal fn Allocator.any_batch(self, edit memory: Unruly, call: Call) {
+  // The activity word shows the call all through a batch.
+  claim before announce<Unruly>(_, now) { has_bit32(now.word, call.level) }
 
   // Only the entry at the front of the backlog is removed from it.
   claim before Backlog.remove<Unruly>(_, _, entry) {
@@ -321,6 +326,11 @@ internal fn Allocator.any_block(self, edit memory: Unruly, call: Call, block: Ad
     journal == journal_of(call.level)
       and address == block
       and (wiping.begin<Unruly> called) == @wipe
+  }
+
+  // Only the outermost call collects the journals, and it doesn't once its own block is in one.
+  claim before Allocator.collect_journals<Unruly>(_, _) {
+    call.is_outermost() and Journal.add_free<Unruly> never called
   }
 
   @free_block(edit memory, call, block, size)

@@ -41,13 +41,7 @@ fn Allocator.settle_batch(self, edit memory: any Memory, call: Call) {
 
   // This is cleared first, so that an entry which the loop below misses sets it again.
   memory.store(unsettled_word, 0)
-  var requested = pending.refills(edit memory)
-  for level in 0..=@top_level {
-    entries = journal_of(level).collect(edit memory) else continue
-    pending.add_frees(edit memory, entries.frees)
-    requested |= entries.refills
-  }
-
+  var requested = @collect_journals(edit memory)
   @apply_frees(edit memory)
   added_any = @refill_stocks(edit memory, call, edit requested)
   pending.set_refills(edit memory, requested)
@@ -56,6 +50,21 @@ fn Allocator.settle_batch(self, edit memory: any Memory, call: Call) {
   if (added_any and requested != 0) or pending.has_frees(edit memory) {
     memory.store(unsettled_word, 1)
   }
+}
+
+// Moves the journals' frees to the backlog, from the lowest level up. Returns every stock that has
+// asked for a refill, which the caller has to put back in the backlog.
+fn Allocator.collect_journals(self, edit memory: any Memory) -> StockSet {
+  claim memory.steps() - old memory.steps() <= 1 + 13 * (@top_level + 1)
+
+  var requested = pending.refills(edit memory)
+  for level in 0..=@top_level {
+    entries = journal_of(level).collect(edit memory) else continue
+    pending.add_frees(edit memory, entries.frees)
+    requested |= entries.refills
+  }
+
+  requested
 }
 
 fn Allocator.apply_frees(self, edit memory: any Memory) {
@@ -151,4 +160,9 @@ fn Allocator.batch_steps(self) -> Int {
 // The most steps that a batch spends on wiping, at 66 for a slice.
 fn Allocator.wiping_steps(self) -> Int {
   if @wipe { 66 * Int(@batch) } else { 0 }
+}
+
+// With wiping on, an outermost call may collect the journals once more, ahead of its own block.
+fn Allocator.ordering_steps(self) -> Int {
+  if @wipe { 13 * (@top_level + 1) } else { 0 }
 }

@@ -98,7 +98,7 @@ pub fn Allocator.sharing_bounds(self, level: Level) -> SharingBounds {
     add_share: StepBounds { nested: 6, outermost: 9 + @batch_steps() },
     release: StepBounds {
       nested: 20 + levels + Int(@wipe),
-      outermost: 77 + levels + @batch_steps(),
+      outermost: 77 + levels + @ordering_steps() + @batch_steps(),
     },
     take_back: StepBounds { nested: 11 + levels, outermost: 44 + levels + @batch_steps() },
   }

@@ -39,7 +39,7 @@ fn collect_and_drain(edit memory: any Memory, edit applied: List<Address>) {
   }
 }
 
-test "each free comes out once, wherever it cuts into the collecting" {
+test "each free comes out once and in order, wherever it cuts into the collecting" {
   var cut = Interrupted { ram: Ram(256), steps: [each(0..24), each(0..24)] }
   journal.clear(edit cut.ram)
   for _ in 0..each(0, 2) { cut.free_one() }
@@ -47,7 +47,7 @@ test "each free comes out once, wherever it cuts into the collecting" {
   var applied = List<Address>()
   for _ in 0..2 { collect_and_drain(edit cut, edit applied) }
   collect_and_drain(edit cut.ram, edit applied)
-  expect applied.sorted() == cut.freed
+  expect applied == cut.freed
 }
 
 test "frees that were collected earlier come out first" {

@@ -80,6 +80,8 @@ type Rig {
   written: Set<Address> = Set(),
   // In the order that they were given back.
   unwiped: List<Unwiped> = [],
+  // The entry that each level last put in its journal, which its next one is linked to.
+  newest_entries: [Address; 16] = [0; 16],
   calls: List<OpenCall> = [],
   // The level that stored to a stock in the last step, and the counts from before that step.
   stock_change: (Level, List<StockCount>)? = none,
@@ -140,6 +142,7 @@ Rig is Firmware {
       cpu.firmware.check_order(address)
     }
 
+    if area == :journal(cpu.level) and step is :store(_, entry) { cpu.firmware.note_entry(entry) }
     if area is :stock(_) and step is :load(address) {
       edit call = cpu.firmware.calls[cpu.firmware.calls.size - 1]
       if call.sharing == :share { call.bookkeeping = cpu.ram.word(address) }
@@ -386,8 +389,12 @@ fn Rig.check_clean(edit self, block: Block) {
 // Follows a store over a holder's word. Giving a block back takes its first two, and the others
 // mustn't be wiped while a block that's due earlier has any left.
 fn Rig.check_order(edit self, address: Address) {
-  if address == @calls[@calls.size - 1].freeing { return @note_unwiped(address + 8) }
-  index = @unwiped.find_where(block => block.start <= address < block.end) else return
+  // In a long call, the address that it freed may by now be in the middle of another block.
+  index = @unwiped.find_where(block => block.start <= address < block.end) else {
+    if address == @calls[@calls.size - 1].freeing { @note_unwiped(address + 8) }
+    return
+  }
+
   Unwiped { level, outermost_from, .. } = @unwiped[index]
   for earlier in @unwiped[..index] {
     verify(earlier.level != level, "a level's blocks were wiped out of order")
@@ -442,11 +449,20 @@ fn overlaps(address: Address, size: u32, block: Address, block_size: u32) -> Boo
   address < Int(block) + max(block_size, 1) and block < address + size
 }
 
+fn Rig.note_entry(edit self, stored: u32) {
+  OpenCall { level, freeing, bookkeeping, .. } = @calls[@calls.size - 1]
+  if stored == freeing or bookkeeping.map(start => start + 4) == stored {
+    @newest_entries[level] = stored
+  }
+}
+
 // Whether the running call may touch this word without owning the heap. Adding to the roster writes
 // in the bookkeeping that was added before.
 fn Rig.is_own_word(self, address: Address) -> Bool {
   call = @calls[@calls.size - 1]
+  may_defer = call.freeing is not none or call.sharing == :take_back
   address == call.freeing
+    or (may_defer and address == @newest_entries[call.level])
     or (@wipe and call.freeing is some(block) and address == block + 4)
     or (call.bookkeeping is some(start) and overlaps(address, 4, start, @bookkeeping_size))
     or (call.sharing == :share

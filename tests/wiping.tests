@@ -166,7 +166,7 @@ test "a nested handler gives back a block of any size in the same few steps" {
   before = cpu.census()
   hand_over(edit cpu, each(0, 13, 1500, 20_000))
   cut_into(edit cpu, (edit inner) => inner.settle())
-  expect cpu.longest[1].nested == if cpu.firmware.job == :free { 10 } else { 23 }
+  expect cpu.longest[1].nested == if cpu.firmware.job == :free { 10 } else { 24 }
   expect traces(cpu) == 0 and cpu.census() == before
 }
 

@@ -3,7 +3,7 @@ import nestalloc { Block, Config, Level, bytes_of }
 import nestalloc/driver { Firmware, Interrupt, Processor, for_each_schedule }
 
 // A handler frees the next group of blocks that its level was handed. With none left, it settles.
-type Ports { groups: List<List<List<Block>>> = List.filled_by(3, _ => List<List<Block>>()) }
+type Ports { groups: List<List<List<Block>>> = List.filled_by(4, _ => List<List<Block>>()) }
 
 Ports is Firmware {
   fn handle_interrupt(edit cpu: Processor<Ports>) {
@@ -63,4 +63,13 @@ test "a key is wiped before the block of an outermost call that began after it w
   })
 
   expect runs > 30
+}
+
+test "of the blocks that are collected together, the lowest level's go first" {
+  var cpu = Processor.new(32 * 1024, Config { top_level: 3, wipe: true }, Ports {})
+  hand_over(edit cpu, 3, [large])
+  hand_over(edit cpu, 2, [key])
+  for level in [3, 2] { cpu.schedule(Interrupt { step: cpu.steps + 2, level }) }
+  cpu.interrupt(1)
+  expect key_bytes_left(cpu) == 0 and cpu.census().deferred == 1
 }
