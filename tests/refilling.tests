@@ -173,3 +173,27 @@ test "the highest level gets as much as if the frees had all been applied first"
   expect stock_sizes(cpu)[1] == stock_sizes(twin)[1]
   expect stock_sizes(cpu)[0] == low.capacity or cpu.census().largest_free < low.block_size + 4
 }
+
+// Level 2 lacks two packets' blocks. Freeing 1 or 3 makes room for one, and 4 takes 5,000 steps.
+fn before_long_wipe() -> Processor<Ports> {
+  two_large = StockPlan { ..one_large, capacity: 2, minimum: 2 }
+  config = Config { top_level: 2, stocks: [four_small, two_large], wipe: true }
+  var cpu = full_with_row(config, [1536, 8, 1536, 20_000])
+  empty_stock(edit cpu, two_large)
+  cpu
+}
+
+test "the highest level doesn't wait out a long wipe once the heap can fill its stock" {
+  var cpu = before_long_wipe()
+  empty_stock(edit cpu, four_small)
+  land_level_2(edit cpu, 2000, :receive(2, 1536))
+  cut_into_settle(edit cpu, :free([1, 3, 4]))
+  expect stock_sizes(cpu) == [4, 2]
+}
+
+test "the only stock that's short gets what room there is, all through a long wipe" {
+  var cpu = before_long_wipe()
+  land_level_2(edit cpu, 2000, :receive(1, 1536))
+  cut_into_settle(edit cpu, :free([1, 4]))
+  expect stock_sizes(cpu) == [4, 2]
+}
