@@ -46,6 +46,9 @@ pub fn Rivals.add(edit self) {
   claim @is_left_well(old self, 2 + @others)
   claim never panics
 
+  // The sum doesn't go round, so the next call finds the true number of shares.
+  claim 2 + @others < 1 << 32
+
   (tally, level) = (@tally, @level)
   tally.add(edit self, level)
 }
