@@ -10,7 +10,7 @@ None.
 4. A level lends a block only while it's idle, and only if its stock stays above its minimum.
 5. Every deferred free is applied exactly once, so no block is lost or freed twice.
 6. A stock that was drawn on is filled again, as soon as the journals are settled and the heap has room.
-7. While any share of a block is held, its bytes don't change and go to nobody else, wherever the interrupts land.
+7. While any share of a block is held, its bytes don't change and go to nobody else, wherever the interrupts land, and however many shares are leaked.
 8. Once its last share is released, a block and its bookkeeping are each freed exactly once.
 9. With wiping on, no block is handed out, from the heap, a stock or a loan, with bytes in it that an earlier holder wrote, wherever the interrupts land, and even if that was before a restart.
 10. With wiping on, when a call by ordinary code returns, the bytes of every block that was given back before it began, or by it, are gone from memory.
@@ -39,7 +39,7 @@ None.
 - A nested last release defers two frees, of the block and of its bookkeeping, and a nested take-back defers one. Each counts in the census and toward a batch, and the block is no longer listed as shared.
 - When a call by ordinary code returns, every block whose last share has gone is free, and the stocks that were waiting for that room are refilled.
 - A share that's dropped without a release counts as held for ever, as a dropped block does.
-- A block can have 4,294,967,295 shares at once, which isn't checked. There's no limit on how many come and go.
+- Toward the limit of shares, one counts from early in its `add_share`, and until early in its release. The panic leaves the call unfinished, so the allocator can't be used afterward.
 
 ### Wiping
 - Wiping is off unless the configuration turns it on.

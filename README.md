@@ -45,7 +45,7 @@ fn main() {
 | `allocate(size)` | Returns a `Block`, aligned to 8 bytes, or none. |
 | `free(take block)` | Always succeeds. A `Block` can't be copied, so a double free doesn't compile. |
 | `share(take block)` | Returns `:shared(share)`, or `:refused(block)` if there's no block for the bookkeeping. |
-| `add_share(share)` | Returns another `Share`. It always succeeds, and takes no memory. |
+| `add_share(share)` | Returns another `Share`. It takes no memory, and panics if the block would have over 2³⁰ shares. |
 | `release(take share)` | Always succeeds. The last release frees the block and its bookkeeping. |
 | `take_back(take share)` | Returns `:taken(block)`, or `:refused(share)` while another share is held. |
 | `settle()` | Does what handlers have left undone. Call it from an idle loop. |
@@ -107,7 +107,8 @@ fn main() {
 ```
 
 - A `Share` can be read, with `shared_bytes`. A program that copies one, releases it twice or writes through it doesn't compile.
-- Sharing takes one block of `bookkeeping_size(top_level)` bytes, which is 24 plus 4 for each level. A nested handler can only get that from a stock, so plan one for each level that shares: `StockPlan { level, block_size: bookkeeping_size(top_level), capacity: 8 }`.
+- Sharing takes one block of `bookkeeping_size(top_level)` bytes, which is 28 plus 4 for each level. A nested handler can only get that from a stock, so plan one for each level that shares: `StockPlan { level, block_size: bookkeeping_size(top_level), capacity: 8 }`.
+- **A block can have 1,073,741,824 shares at once (2³⁰), and adding one more panics.** A share that's dropped without a release still counts, so a leak ends there, and not with the block freed under a holder. Any number may come and go.
 - To add to a share that's kept in the firmware, take it out for the call. The compiler insists, since a handler that cut in could release it.
 
 ## Wiping a block
@@ -150,7 +151,7 @@ A *step* is the load or store of one 32-bit word. The allocator has no other cha
 - **A nested call takes from its level's stock** (core/stock.stet). If that's empty, it borrows from a level above or below that is idle and stays above its minimum (core/ends.stet).
 - **It leaves frees and refill requests in its level's journal,** which can't fill up (core/journal.stet).
 - **The outermost call settles the journals on its way out** (settling.stet). Ordinary code settles everything. A handler settles one `batch`, and leaves any more to the next outermost call.
-- **Each level counts the shares that it adds and releases** in a word of its own, and a release that finds their sum at 0 frees the block (core/tally.stet). The census finds shared blocks through a roster (core/roster.stet).
+- **Each level counts the shares that it adds and releases** in a word of its own, and a release that finds their sum at 0 frees the block (core/tally.stet). An addition checks that sum against the limit. The census finds shared blocks through a roster (core/roster.stet).
 - **A block that's being wiped stays at the front of the deferred frees,** and its second word says how much is left (core/wiping.stet). It reaches the heap only when that's 0, so the heap and the stocks have only clean blocks.
 
 These are the most steps that a handler's call takes. *Drawing* is 2 for each of its level's stocks and 7 for each other stock. *Settling* is 13 × levels + 6 × stocks + 69 × `batch`. With wiping on, settling is 66 × `batch` more, drawing and a nested `release` are each 1 more, and every outermost call but `add_share` and `take_back` is 13 × levels more.
@@ -159,13 +160,13 @@ These are the most steps that a handler's call takes. *Drawing* is 2 for each of
 |-|-|-|
 | `allocate`, `free` or `settle` | 9 + drawing | 41 + drawing + settling |
 | `share` | 17 + levels + drawing | 49 + levels + drawing + settling |
-| `add_share` | 6 | 14 + settling |
+| `add_share` | 8 + levels | 16 + levels + settling |
 | `release` | 20 + levels | 82 + levels + settling |
 | `take_back` | 11 + levels | 49 + levels + settling |
 
 A call by ordinary code has no such bound. It returns only when nothing is left to settle, so a fast enough stream of interrupts keeps it there.
 
-Sets and addresses each fit in a word, so there can be 16 levels, 32 stocks of up to 255 blocks, just under 4 GiB of memory, and just under 2³² shares of a block at once.
+Sets and addresses each fit in a word, so there can be 16 levels, 32 stocks of up to 255 blocks, and just under 4 GiB of memory.
 
 ## What's proved
 Each proof is about the real loads and stores of one part, and assumes what it says of the others. **That the parts together keep the rules is only tested.** The next section lists the gaps.
@@ -215,4 +216,4 @@ tests/rig.stet watches every step of the whole allocator, and checks that:
 It's run on ten small systems, with wiping off and on, and on one with a wipe of two batches. Each is tried with two interrupts at every step and level, and those with wiping off also with three of rising level. slow/three_interrupts.stet tries them all with three at any levels. Generated systems, long random storms, storms of sharing and nearly full heaps go beyond those, with wiping off and on too. Plain tests show that the highest level is refilled first, and that a block can have a million shares. test/misuse.sh shows that a misused share doesn't compile.
 
 ## What's checked at run time
-A call panics if its level is above `top_level`, or isn't above every call that's under way. Giving a block or a share to an allocator that it didn't come from isn't reliably caught, and can leave two holders with the same bytes.
+A call panics if its level is above `top_level`, or isn't above every call that's under way. `add_share` panics past the limit of shares. Giving a block or a share to an allocator that it didn't come from isn't reliably caught, and can leave two holders with the same bytes.

@@ -288,7 +288,7 @@ test "the step bounds follow from the configuration alone" {
   expect allocator.step_bounds(2) == StepBounds { nested: 23, outermost: 671 }
   expect allocator.sharing_bounds(1) == SharingBounds {
     share: StepBounds { nested: 30, outermost: 678 },
-    add_share: StepBounds { nested: 6, outermost: 630 },
+    add_share: StepBounds { nested: 12, outermost: 636 },
     release: StepBounds { nested: 24, outermost: 702 },
     take_back: StepBounds { nested: 15, outermost: 669 },
   }
@@ -300,7 +300,7 @@ test "with wiping on, the step bounds still follow from the configuration alone"
   expect allocator.step_bounds(1) == StepBounds { nested: 19, outermost: 1247 }
   expect allocator.sharing_bounds(1) == SharingBounds {
     share: StepBounds { nested: 31, outermost: 1259 },
-    add_share: StepBounds { nested: 6, outermost: 1158 },
+    add_share: StepBounds { nested: 12, outermost: 1164 },
     release: StepBounds { nested: 25, outermost: 1282 },
     take_back: StepBounds { nested: 15, outermost: 1197 },
   }
@@ -421,6 +421,28 @@ test "a block can have a million shares at once, which take no memory" {
   shares.push(take first)
   for share in take shares { allocator.release(edit ram, 0, share) }
   expect allocator.census(ram) == start
+}
+
+// Adds a share to a block whose others were all added at the top level, and dropped.
+fn panics_with(shares: u32, level: Level) -> Bool {
+  tasks.isolated(() => {
+    var ram = Ram(4096)
+    allocator = Allocator(edit ram, two_levels)
+    share = share_new(allocator, edit ram, 0, 100)
+    ram.store(share.bookkeeping + bookkeeping_size(1) - word_size, shares - 2)
+    _ = allocator.add_share(edit ram, level, share)
+    expect allocator.census(ram).shared[0].shares == shares
+  }) catch tasks.StopReport(_) {
+    return true
+  }
+
+  false
+}
+
+test "a block can have 2^30 shares at once, and adding one more panics" {
+  sim.allow_panics(1)
+  level = each(0, 1)
+  expect not panics_with(1_073_741_824, level) and panics_with(1_073_741_825, level)
 }
 
 test "the only share can be taken back, and its bookkeeping is freed" {

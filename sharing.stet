@@ -43,10 +43,14 @@ pub fn Allocator.share(
   :shared(Share { address: block.address, size: block.size, bookkeeping: address })
 }
 
-// Makes another share of the same block, which always succeeds and takes no memory.
+// Makes another share of the same block, which takes no memory. It panics if the block would have
+// more than 2^30 shares at once, counting any that were dropped without a release.
 pub fn Allocator.add_share(self, edit memory: any Memory, level: Level, share: Share) -> Share {
   call = @enter(edit memory, level)
-  share.books().tally(@top_level).add(edit memory, level)
+  if not share.books().tally(@top_level).add(edit memory, level) {
+    panic("a block has too many shares")
+  }
+
   @leave(edit memory, call)
   Share { address: share.address, size: share.size, bookkeeping: share.bookkeeping }
 }
@@ -95,7 +99,7 @@ pub fn Allocator.sharing_bounds(self, level: Level) -> SharingBounds {
       nested: allocating.nested + 8 + levels,
       outermost: allocating.outermost + 8 + levels,
     },
-    add_share: StepBounds { nested: 6, outermost: 9 + @batch_steps() },
+    add_share: StepBounds { nested: 8 + levels, outermost: 11 + levels + @batch_steps() },
     release: StepBounds {
       nested: 20 + levels + Int(@wipe),
       outermost: 77 + levels + @ordering_steps() + @batch_steps(),

@@ -8,16 +8,23 @@
 // A sum means nothing if a handler cut in while it was being read. So every call signs the tally
 // with its level, and trusts a sum only if its signature is still there afterward. It needn't try
 // again, since that handler had a share, and the question passes to whoever releases the last one.
+//
+// The sum mustn't go round, so each addition checks it against a limit, and has a second signature
+// for that. Releases that cut in only lower the words, so what's read lies between the true sums at
+// the start and the end. An addition that cuts in makes the check for both.
 
 part tally_proof
 
 import ./activity { Level }
 import ./memory { Address, Memory, Ram, word_size }
 
-// Its memory has the signature, and then a word for each level.
+// The most shares that a block can have at once.
+pub const max_shares: u32 = 1 << 30
+
+// Its memory has the signature, that of the last addition, and then a word for each level.
 pub data Tally { address: Address, top_level: Level }
 
-pub fn tally_size(top_level: Level) -> u32 { (2 + u32(top_level)) * word_size }
+pub fn tally_size(top_level: Level) -> u32 { (3 + u32(top_level)) * word_size }
 
 // Starts with one share.
 pub fn Tally.start(self, edit memory: any Memory) {
@@ -28,9 +35,13 @@ pub fn Tally.start(self, edit memory: any Memory) {
 
 // The caller of each of these three has to hold a share.
 
-pub fn Tally.add(self, edit memory: any Memory, level: Level) {
+// Returns false if that makes too many shares. The caller then mustn't go on.
+pub fn Tally.add(self, edit memory: any Memory, level: Level) -> Bool {
   @sign(edit memory, level)
   memory.store(@word_of(level), memory.load(@word_of(level)) +% 1)
+  memory.store(@adder_word(), u32(level))
+  sum = @sum(edit memory)
+  memory.load(@adder_word()) != level or sum <= max_shares
 }
 
 // Returns whether this was the last share.
@@ -60,10 +71,16 @@ pub fn Tally.shares(self, ram: Ram) -> u32 {
 // Returns none if a handler used the tally meanwhile.
 fn Tally.undisturbed_sum(self, edit memory: any Memory, level: Level) -> u32? {
   @sign(edit memory, level)
-  var sum: u32 = 0
-  for other in 0..=@top_level { sum = sum +% memory.load(@word_of(other)) }
+  sum = @sum(edit memory)
   if memory.load(@address) == level { sum } else { none }
 }
 
+fn Tally.sum(self, edit memory: any Memory) -> u32 {
+  var sum: u32 = 0
+  for level in 0..=@top_level { sum = sum +% memory.load(@word_of(level)) }
+  sum
+}
+
 fn Tally.sign(self, edit memory: any Memory, level: Level) { memory.store(@address, u32(level)) }
-fn Tally.word_of(self, level: Level) -> Address { @address + (1 + u32(level)) * word_size }
+fn Tally.adder_word(self) -> Address { @address + word_size }
+fn Tally.word_of(self, level: Level) -> Address { @address + (2 + u32(level)) * word_size }

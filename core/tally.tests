@@ -14,26 +14,38 @@ type Contested {
   in_use: Size = 0,
   // How many calls were told that they had the last share.
   endings: Size = 0,
+  adding: Size = 0,
+  releasing: Size = 0,
+  // Whether an addition has been refused, which ends the run.
+  is_stopped: Bool = false,
+  // The most shares that there can have been, counting those that were on their way in or out.
+  most: Size = 0,
 }
 
 fn Contested.new(shares: Size, moves: [(Size, Level, Move)]) -> Contested {
   var ram = Ram(64)
   ram.bytes.fill(0xff)
   tally.start(edit ram)
-  for _ in 1..shares { tally.add(edit ram, 1) }
+  ram.store(tally.word_of(1), u32(shares - 1))
   Contested { ram, moves: copy moves, held: shares }
 }
 
 fn Contested.play(edit self, level: Level, move: Move) {
-  if @held == @in_use { return }
+  if @held == @in_use or @is_stopped { return }
   interrupted = replace(edit @level, level)
   if move == :release { @held -= 1 } else { @in_use += 1 }
   match move {
     :add => {
-      tally.add(edit self, level)
-      @held += 1
+      @adding += 1
+      @most = max(@most, @held + @adding + @releasing)
+      if tally.add(edit self, level) { @held += 1 } else { @is_stopped = true }
+      @adding -= 1
     }
-    :release => if tally.release(edit self, level) { @end() }
+    :release => {
+      @releasing += 1
+      if tally.release(edit self, level) { @end() }
+      @releasing -= 1
+    }
     :take_back => if tally.is_only_share(edit self, level) {
       @held -= 1
       @end()
@@ -79,8 +91,8 @@ test "one call gets the last share, once no other is held, wherever two handlers
   (shares, own_move) = (each(1..=3), each(Move.all))
   (first_level, first_move) = (each(1, 2), each(Move.all))
   (second_level, second_move) = (each(1, 2), each(Move.all))
-  for first in 0..8 {
-    for second in first..16 {
+  for first in 0..9 {
+    for second in first..18 {
       var memory =
         Contested(shares, [(first, first_level, first_move), (second, second_level, second_move)])
       memory.play(0, own_move)
@@ -105,8 +117,22 @@ test "the sum is right when one level has added, and another released, over 2^32
   tally.start(edit ram)
   ram.store(tally.word_of(1), u32.max_value())
   ram.store(tally.word_of(2), 1)
-  for _ in 0..2 { tally.add(edit ram, 1) }
+  for _ in 0..2 { expect tally.add(edit ram, 1) }
   expect tally.shares(ram) == 3
   expect not tally.release(edit ram, 2) and not tally.release(edit ram, 2)
   expect tally.release(edit ram, 2)
+}
+
+test "an addition is refused only past the limit, and always, wherever two handlers cut in" {
+  shares = max_shares - each(0..4)
+  (first_level, first_move) = (each(1, 2), each(Move.all))
+  (second_level, second_move) = (each(1, 2), each(Move.all))
+  for first in 0..10 {
+    for second in first..20 {
+      var memory =
+        Contested(shares, [(first, first_level, first_move), (second, second_level, second_move)])
+      memory.play(0, :add)
+      expect if memory.is_stopped { memory.most > max_shares } else { memory.held <= max_shares }
+    }
+  }
 }

@@ -50,7 +50,7 @@ pub fn Rivals.add(edit self) {
   claim 2 + @others < 1 << 32
 
   (tally, level) = (@tally, @level)
-  tally.add(edit self, level)
+  _ = tally.add(edit self, level)
 }
 
 pub fn Rivals.staged_release(edit self) -> Bool {

@@ -19,9 +19,10 @@ fn survives_leak(leaked: Int) -> Bool {
 }
 
 fn main() {
-  has_survived = tasks.isolated(() => survives_leak(4_294_967_295)) catch tasks.StopReport(report) {
-    return Console.print("the leak was stopped: {report}")
+  if not survives_leak((1 << 30) - 2) { panic("a block was freed under its holder") }
+  _ = tasks.isolated(() => survives_leak(4_294_967_295)) catch tasks.StopReport(_) {
+    return Console.print("the block survived a leak up to the limit, and a longer one panicked")
   }
 
-  if not has_survived { panic("a block was freed under its holder") }
+  panic("a leak went past the limit")
 }

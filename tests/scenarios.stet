@@ -1,5 +1,5 @@
 // Small systems in which the levels get in each other's way.
-import nestalloc { Config, StockPlan }
+import nestalloc { Config, StockPlan, bookkeeping_size }
 import ./rig { Action, Scenario }
 
 // Handlers free the neighbors of the blocks that ordinary code is merging and splitting.
@@ -105,7 +105,7 @@ pub const busy_roster = Scenario {
   config: Config {
     top_level: 3,
     batch: 2,
-    stocks: [StockPlan { level: 1, block_size: 40, capacity: 3 }],
+    stocks: [StockPlan { level: 1, block_size: bookkeeping_size(3), capacity: 3 }],
   },
   setup: List.filled(3, :allocate(8)),
   scripts: [[:settle], [share, take_back], [share], [release]],
