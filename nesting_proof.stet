@@ -16,8 +16,19 @@ spec fn journal_start(level: Int) -> Int { pending.address + backlog_size + leve
 spec fn roster_stop(top_level: Int) -> Int { journal_start(top_level + 1) + 12 + 8 * top_level }
 
 // A memory as one call sees it. The handlers that cut in put the activity word back, and leave the
-// call's journal open at one of its pages. They may do anything to every other word.
-internal type Watched { journal: Address, activity: u32, answers: List<u32>, taken: Size }
+// call's journal open at one of its pages, with the same newest free. They may do anything to every
+// other word.
+internal type Watched {
+  journal: Address,
+  newest: Address,
+  activity: u32,
+  answers: List<u32>,
+  taken: Size,
+}
+
+fn Watched.has_newest_at(self, address: Address) -> Bool {
+  address == Int(@journal) + 8 or address == Int(@journal) + 20
+}
 
 Watched is Memory {
   fn size(self) -> u32 { u32.max_value() }
@@ -30,11 +41,12 @@ Watched is Memory {
       return @journal + if answer == 0 { 4 } else { 16 }
     }
 
-    answer
+    if @has_newest_at(address) { @newest } else { answer }
   }
 
   fn store(edit self, address: Address, value: u32) {
     if address == activity_word { @activity = value }
+    if @has_newest_at(address) { @newest = value }
   }
 }
 
@@ -106,15 +118,23 @@ spec fn Allocator.is_deferral_word(self, block: Address, address: Address) -> Bo
   address == block or (@wipe and address == block + 4)
 }
 
+// It's linked from the free before it in the journal, if there's one.
+spec fn Allocator.can_be_newest(self, entry: Address) -> Bool {
+  entry == 0 or entry >= @heap.start()
+}
+
 internal fn Allocator.nested_free(self, edit memory: Watched, level: Level, take block: Block) {
   proved require memory.activity != 0,
     memory.journal == journal_start(level),
+    @can_be_newest(memory.newest),
     block.address >= @heap.start()
 
   spec found = Activity { word: old memory.activity }
   claim before Watched.load(_, address) { @is_open_to(level, found, address) }
   claim before Watched.store(_, address, _) {
-    @is_deferral_word(block.address, address) or @is_open_to(level, found, address)
+    @is_deferral_word(block.address, address)
+      or address == old memory.newest
+      or @is_open_to(level, found, address)
   }
 
   claim before Watched.load(now, address) {
@@ -145,6 +165,7 @@ internal fn Allocator.nested_on_share(
 ) {
   proved require memory.activity != 0,
     memory.journal == journal_start(level),
+    @can_be_newest(memory.newest),
     share.address >= @heap.start(),
     share.bookkeeping >= @heap.start()
 
@@ -157,6 +178,7 @@ internal fn Allocator.nested_on_share(
     @is_open_to(level, found, address)
       or @is_in_bookkeeping(share.bookkeeping, address)
       or (@is_deferral_word(share.address, address) and Tally.release<Watched> returned true)
+      or (address == old memory.newest and (is_release or not is_addition))
   }
 
   claim before Watched.load(now, address) {

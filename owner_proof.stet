@@ -19,6 +19,11 @@ internal fn Allocator.any_call(self, edit memory: Unruly, level: Level, take req
       and now == quiet.entered_by(level).reserving(stock.plan.level)
   }
 
+  // It's still shown when it begins to leave. After a search, `any_search` says so.
+  claim before Allocator.leave<Unruly>(_, _, _) {
+    Allocator.find_block<Unruly> called or is_shown(level)
+  }
+
   // The call ends by leaving, which `any_exit` shows to put back the activity word that it found.
   claim after Allocator.enter<Unruly> returned call {
     last Allocator.leave<Unruly>(_, _, leaving) returned _ and leaving == call
@@ -35,6 +40,8 @@ internal fn Allocator.any_route(self, edit memory: Unruly, level: Level, take re
   claim never uses Allocator.allocate_from_heap except [Allocator.find_block]
   claim never uses Stock.withdraw except [Allocator.find_block]
   claim never uses Heap.allocate except [Allocator.allocate_from_heap, Allocator.settle_batch]
+  claim never uses Heap.has_room except [Allocator.settle_batch]
+  claim never uses Allocator.settle_all except [Allocator.allocate_from_heap, Allocator.leave]
   claim never uses Heap.free except [Allocator.give_back, Allocator.settle_batch]
   claim never uses Allocator.settle_batch except [Allocator.allocate_from_heap, Allocator.leave]
   claim never uses Stock.lend except [Allocator.borrow]
@@ -114,11 +121,15 @@ internal fn Allocator.any_search(self, edit memory: Unruly, call: Call, size: Si
   _ = @find_block(edit memory, call, size)
 }
 
-// A call that's leaving uses the heap only in a batch, and shows itself again before each. It ends
-// with the activity word as it found it.
+// A call that's leaving uses the heap only in a batch. Before each batch, or each run of them, it
+// has shown itself again or has yet to give the heap up. It puts back the activity word it found.
 internal fn Allocator.any_exit(self, edit memory: Unruly, call: Call) {
   claim before Allocator.settle_batch<Unruly>(_, _, owner) {
-    is_shown(call.level) and owner == call
+    (@keeps_heap(call) or is_shown(call.level)) and owner == call
+  }
+
+  claim before Allocator.settle_all<Unruly>(_, _, _) {
+    announce<Unruly> never called or is_shown(call.level)
   }
 
   claim last announce<Unruly>(_, now) returned _ and now == call.interrupted
@@ -126,6 +137,13 @@ internal fn Allocator.any_exit(self, edit memory: Unruly, call: Call) {
   claim never uses Heap.free except [Allocator.settle_batch]
 
   @leave(edit memory, call)
+}
+
+// The activity word goes on showing the call from one batch of a run to the next.
+internal fn Allocator.any_run(self, edit memory: Unruly, call: Call) {
+  claim before announce<Unruly>(_, now) { has_bit32(now.word, call.level) }
+
+  @settle_all(edit memory, call)
 }
 
 // The entry for bookkeeping is the address of its second word.

@@ -6,17 +6,21 @@ fn Allocator.leave(self, edit memory: any Memory, call: Call) {
     memory.steps() - old memory.steps() <= if call.is_outermost() { 4 + @batch_steps() } else { 1 }
   }
 
-  @settle_without_a_break(edit memory, call)
-  announce(edit memory, call.interrupted)
-  if not call.is_outermost() { return }
+  if not call.is_outermost() { return announce(edit memory, call.interrupted) }
+  if @keeps_heap(call) { @settle_all(edit memory, call) }
+  announce(edit memory, quiet)
 
   // The heap is given up before each look at the journals. In the other order, a handler that came
   // between the two would leave an entry that nobody was going to read. This way, it finds the heap
   // free, and does its own work.
   while is_unsettled(edit memory) {
     announce(edit memory, call.activity())
-    @settle_batch(edit memory, call)
-    @settle_without_a_break(edit memory, call)
+    if @keeps_heap(call) {
+      @settle_all(edit memory, call)
+    } else {
+      @settle_batch(edit memory, call)
+    }
+
     announce(edit memory, quiet)
 
     // Higher levels could keep a handler here for ever.
@@ -26,9 +30,7 @@ fn Allocator.leave(self, edit memory: any Memory, call: Call) {
 
 // Where stocks can compete for room, ordinary code keeps the heap from one batch to the next. A
 // handler that took over would refill them all from what had been freed so far.
-fn Allocator.settle_without_a_break(self, edit memory: any Memory, call: Call) {
-  if call.level == 0 and @stocks.size > 1 { @settle_all(edit memory, call) }
-}
+fn Allocator.keeps_heap(self, call: Call) -> Bool { call.level == 0 and @stocks.size > 1 }
 
 fn Allocator.settle_all(self, edit memory: any Memory, call: Call) {
   while is_unsettled(edit memory) { @settle_batch(edit memory, call) }

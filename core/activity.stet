@@ -13,6 +13,8 @@ pub data Activity { word: u32 }
 pub const quiet = Activity { word: 0 }
 
 pub fn Activity.entered_by(self, level: Level) -> Activity {
+  claim not result.is_idle(level)
+
   Activity { word: @word | call_bit(level) }
 }
 

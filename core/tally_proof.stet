@@ -1,27 +1,32 @@
 // Proofs that a tally keeps count and picks one last holder, while handlers cut in before any step.
 //
 // Each call is proved to leave the tally as it counts on the handlers that cut into it to: signed
-// at its level or above, with the lower levels' words as they were, and with the right sum.
+// at its level or above, with the lower levels' words as they were, and with the right sum. Only
+// an addition raises a word or signs as the adder, and it goes on only within the limit.
 //
 // As in heap_proof.stet, a `staged_` function is a copy of one in tally.stet, and a `real_`
 // function proves that the original does just the same. So edit the two together.
 part of tally
 
 // What the handlers that came before one step have left.
-pub data Burst { signature: u32, counts: List<u32>, others: u32 }
+pub data Burst { signature: u32, adder: u32, counts: List<u32>, others: u32 }
 
 // A memory that holds a tally, as a call at `level` sees it. Before each step, handlers leave the
-// last of `bursts`, if they could have. It panics at a store to another level's word.
+// last of `bursts`, if they could have. It panics at a store to another level's word, and if the
+// call signs as the adder without having added.
 pub type Rivals {
   tally: Tally,
   level: Level,
   signature: u32,
+  adder: u32,
   counts: List<u32>,
   // How many shares are counted for the caller, and how many for everybody else.
   mine: Size,
   others: u32,
   // Whether no other share was left at the step that gave up the caller's.
   was_last: Bool,
+  // How many others there were when the caller signed as the adder.
+  others_when_added: u32,
   bursts: List<Burst>,
 }
   claim @counts.size == @tally.top_level + 1 and @level <= @tally.top_level
@@ -34,6 +39,9 @@ spec fn adds_up(counts: [u32], shares: Int) -> Bool {
 
 spec fn Rivals.is_ready(self) -> Bool { @mine == 1 and adds_up(@counts, 1 + @others) }
 
+// Each lower level may have been stopped in an addition that it has yet to check.
+spec fn Rivals.is_in_bounds(self) -> Bool { 1 + @others <= max_shares + @level }
+
 // What a call leaves for the one that it cut into.
 spec fn Rivals.is_left_well(self, before: Rivals, shares: Int) -> Bool {
   @signature >= @level
@@ -41,21 +49,51 @@ spec fn Rivals.is_left_well(self, before: Rivals, shares: Int) -> Bool {
     and adds_up(@counts, shares)
 }
 
-pub fn Rivals.add(edit self) {
-  proved require @is_ready()
+pub fn Rivals.staged_add(edit self) -> Bool {
+  proved require @is_ready(), @is_in_bounds()
   claim @is_left_well(old self, 2 + @others)
   claim never panics
 
   // The sum doesn't go round, so the next call finds the true number of shares.
   claim 2 + @others < 1 << 32
 
+  // It goes on only within the limit, and is refused only if its own share was past it.
+  claim not result or 2 + @others <= max_shares
+  claim result or 2 + @others_when_added > max_shares
+
   (tally, level) = (@tally, @level)
-  _ = tally.add(edit self, level)
+  tally.sign(edit self, level)
+  @store(tally.word_of(level), @load(tally.word_of(level)) +% 1)
+  prove adds_up(@counts, 2 + @others)
+  @store(tally.adder_word(), u32(level))
+  spec signed = self
+  var sum: u32 = 0
+  for other in 0..=tally.top_level {
+    invariant @follows(signed) and @signature >= level and @adder >= level
+    invariant adds_up(@counts, 2 + @others)
+    invariant if @adder == level {
+      2 + @others <= (sum + @counts[other..].sum()) % (1 << 32) <= 2 + @others_when_added
+    } else {
+      2 + @others <= max_shares
+    }
+
+    sum = sum +% @load(tally.word_of(other))
+  }
+
+  @load(tally.adder_word()) != level or sum <= max_shares
+}
+
+pub fn Rivals.real_add(edit self) -> Bool {
+  proved require @is_ready(), @is_in_bounds()
+  claim same as Rivals.staged_add
+
+  (tally, level) = (@tally, @level)
+  tally.add(edit self, level)
 }
 
 pub fn Rivals.staged_release(edit self) -> Bool {
   proved require @is_ready()
-  claim @is_left_well(old self, @others)
+  claim @is_left_well(old self, @others) and @mine <= 1
   claim never panics
 
   // Only one release takes the number of shares to 0, and it's the one that's told so.
@@ -81,7 +119,7 @@ pub fn Rivals.real_release(edit self) -> Bool {
 
 pub fn Rivals.staged_is_only_share(edit self) -> Bool {
   proved require @is_ready()
-  claim @is_left_well(old self, 1 + @others)
+  claim @is_left_well(old self, 1 + @others) and @mine == 1
   claim never panics
 
   // It's refused while another share is held, and never if there was none when it began.
@@ -105,6 +143,7 @@ spec fn Rivals.follows(self, before: Rivals) -> Bool {
     and @level == before.level
     and @mine == before.mine
     and @was_last == before.was_last
+    and @others_when_added == before.others_when_added
     and @counts[..@level + 1] == before.counts[..@level + 1]
     and ((@counts == before.counts and @others == before.others)
       or (before.others > 0 and adds_up(@counts, @mine + @others)))
@@ -132,9 +171,15 @@ fn Rivals.staged_sum(edit self) -> u32? {
   if @load(tally.address) == level { sum } else { none }
 }
 
-// A handler needs a share to use the tally.
-fn Rivals.interrupt(edit self) {
+// A handler needs a share to use the tally. Either one of them has added a share, and checked the
+// limit, or they have only released some, and the words from `from` on fell by no more than that.
+fn Rivals.interrupt(edit self, from: Size = 0) {
+  require from <= @counts.size
   claim @follows(old self)
+  claim (@adder > @level and @mine + @others <= max_shares)
+    or (@adder == old @adder
+      and ((old @counts)[from..].sum() - @counts[from..].sum()).floor_mod(1 << 32)
+        <= old @others - @others)
   claim (@signature == old @signature and @counts == old @counts and @others == old @others)
     or (@signature > @level and old @others > 0)
   claim never panics
@@ -147,8 +192,14 @@ fn Rivals.interrupt(edit self) {
     and burst.counts.sum(count => Int(count)) % (1 << 32)
       == max(@mine + burst.others, 1) % (1 << 32)
 
-  if is_possible {
-    (@signature, @counts, @others) = (burst.signature, copy burst.counts, burst.others)
+  if not is_possible { return }
+  fall = @counts[from..].sum(count => Int(count)) - burst.counts[from..].sum(count => Int(count))
+  has_added = burst.adder > @level and Int(burst.others) <= max_shares - @mine
+  has_only_released =
+    burst.adder == @adder and fall.floor_mod(1 << 32) <= Int(@others) - Int(burst.others)
+  if has_added or has_only_released {
+    (@signature, @adder) = (burst.signature, burst.adder)
+    (@counts, @others) = (copy burst.counts, burst.others)
   }
 }
 
@@ -156,15 +207,23 @@ Rivals is Memory {
   fn size(self) -> u32 { u32.max_value() }
 
   fn load(edit self, address: Address) -> u32 {
-    @interrupt()
+    index = Int((address - @tally.address) / word_size) - 2
+    @interrupt(max(index, 0))
     if address == @tally.address { return @signature }
-    @counts[(address - @tally.address) / word_size - 1]
+    if address == @tally.adder_word() { return @adder }
+    @counts[index]
   }
 
   fn store(edit self, address: Address, value: u32) {
     @interrupt()
     if address == @tally.address {
       @signature = value
+      return
+    }
+
+    if address == @tally.adder_word() {
+      if @mine != 2 { panic("a call signed as the adder without having added") }
+      (@adder, @others_when_added) = (value, @others)
       return
     }
 
