@@ -176,7 +176,7 @@ The *activity word* says which levels are in a call, and whose stocks are reserv
 | Part | What's proved | What that assumes |
 |-|-|-|
 | Steps (step_proof.stet) | A handler's call that returns has kept within `step_bounds` or `sharing_bounds`, whatever interrupted it. | Nothing. |
-| The heap (core/heap_proof.stet) | No byte is in two of its blocks. Each is aligned, is as large as the heap was asked for, and stays held until it's freed. The heap never touches another block that's held, or panics. It refuses a request only if no free block is a sixteenth plus 16 bytes larger. | One call is in the heap at a time, and frees only a block that's held. Others write only below the heap or in held blocks. |
+| The heap (core/heap_proof.stet) | No byte is in two of its blocks. Each is aligned, is as large as the heap was asked for, and stays held until it's freed. The heap never touches another block that's held, or panics. It refuses a request only if no free block is a sixteenth plus 16 bytes larger, and one of a rounded size only if no free block could hold it. Rounding never makes a size smaller, and adds at most a sixteenth to its room. | One call is in the heap at a time, and frees only a block that's held. Others write only below the heap or in held blocks. |
 | A nested call (nesting_proof.stet) | It keeps out of the backlog and other levels' journals. It uses another level's stock only if it found that level idle and has reserved it. In the heap it touches only the first two words of a block that it frees, and bookkeeping: its own block's, and for `share` the newest on its level's list in the roster. It shows in the activity word while it uses a stock, its journal or an existing count of shares, and puts that word back. | The handlers that cut in put the activity word back too, and don't damage the words that say where its journal and the roster are open. |
 | The outermost call (owner_proof.stet) | It shows in the activity word while it allocates, frees or settles, so a handler that cuts in is nested. It reserves a stock while it adds a block, and puts the word back when it leaves. | Its work on the heap and the journals doesn't stray into the activity word. |
 | A deferred free (owner_proof.stet, core/journal_proof.stet, core/backlog_proof.stet) | It's passed on exactly once at each stage: into its level's journal, from there to the backlog, and from there to the heap. Collecting a journal takes every entry that was there, and loses or repeats none, however many its level adds meanwhile. | A block isn't freed again while it waits, and its link isn't written. Nothing else touches a journal in the middle of an entry, and only the outermost call touches the backlog. |

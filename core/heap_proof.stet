@@ -103,6 +103,11 @@ pub fn Heap.staged_allocate(
     every block, _ in layout.lists.bins { layout.span(block) < size + size / 16 + 16 }
   }
 
+  // One of a rounded size is refused only if no free block could hold it. See `rounding_fits`.
+  claim if result is none and starts_bin(span_for(size)) {
+    every block, _ in layout.lists.bins { layout.span(block) < size + 4 }
+  }
+
   spec before = memory
   spec was = layout
   if size > @capacity() {
@@ -119,6 +124,13 @@ pub fn Heap.staged_allocate(
     prove every block, _ in was.lists.bins { was.span(block) < size + size / 16 + 16 } by {
       @look_at(before, was, block)
       margin_is_enough(size, was.span(block))
+    }
+
+    prove every block, _ in was.lists.bins {
+      not starts_bin(needed) or was.span(block) < size + 4
+    } by {
+      @look_at(before, was, block)
+      if was.span(block) >= needed { bins_rise(needed, was.span(block)) }
     }
 
     return none
@@ -332,7 +344,7 @@ fn Heap.staged_find(
 
   claim if result is none {
     every _, bin in layout.lists.bins {
-      bin < bin_for(needed) or (bin == bin_for(needed) and needed >= 256)
+      bin < bin_for(needed) or (bin == bin_for(needed) and needed >= 256 and not starts_bin(needed))
     }
   }
 
@@ -356,6 +368,7 @@ fn Heap.staged_find(
     prove span == layout.span(closest)
     if span >= needed { return (closest, span) }
     proof if needed < 256 { small_bins_are_exact(span) }
+    proof bins_rise(span, needed - 8)
   }
 
   filled = try @proved_search(edit memory, bin + 1)

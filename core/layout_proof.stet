@@ -172,6 +172,18 @@ proof fn next_bin_is_near(needed: u32, span: u32) {
   claim bin_of(span) > bin_of(needed) by bits
 }
 
+// Whether every block in this span's bin is at least as large.
+spec fn starts_bin(span: Int) -> Bool { bin_for(span - 8) < bin_for(span) }
+
+// A rounded size is enough, takes at most a sixteenth more room, and has a span that starts a bin.
+pub proof fn rounding_fits(size: Size) {
+  require size < 1 << 32
+
+  spec span = (size + 11) / 8 * 8
+  claim size <= rounded(size) and rounded(size) + 4 <= span + span / 16
+  claim rounded(size) + 4 >= 1 << 32 or starts_bin(span_for(rounded(size)))
+}
+
 // The layout once `needed` bytes have been taken from a free block, which ends at `stop`.
 spec fn Layout.cut(self, block: Address, stop: Address, needed: u32) -> Layout {
   require block + needed <= stop
