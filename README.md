@@ -176,44 +176,49 @@ The *activity word* says which levels are in a call, and whose stocks are reserv
 | Part | What's proved | What that assumes |
 |-|-|-|
 | Steps (step_proof.stet) | A handler's call that returns has kept within `step_bounds` or `sharing_bounds`, whatever interrupted it. | Nothing. |
-| The heap (core/heap_proof.stet) | No byte is in two of its blocks. Each is aligned, is as large as the heap was asked for, and stays held until it's freed. The heap never touches another block that's held, or panics. It refuses a request only if no free block is a sixteenth plus 16 bytes larger, and one of a rounded size only if no free block could hold it. Rounding never makes a size smaller, and adds at most a sixteenth to its room. | One call is in the heap at a time, and frees only a block that's held. Others write only below the heap or in held blocks. |
-| A nested call (nesting_proof.stet) | It keeps out of the backlog and other levels' journals. It uses another level's stock only if it found that level idle and has reserved it. In the heap it touches only the first two words of a block that it frees, and bookkeeping: its own block's, and for `share` the newest on its level's list in the roster. It shows in the activity word while it uses a stock, its journal or an existing count of shares, and puts that word back. | The handlers that cut in put the activity word back too, and don't damage the words that say where its journal and the roster are open. |
+| The heap (core/heap_proof.stet) | No byte is in two of its blocks. Each is aligned, is as large as the heap was asked for, and stays held until it's freed. Allocating and freeing never touch another block that's held, or panic. A request is refused only if no free block is a sixteenth plus 16 bytes larger, and one of a rounded size only if no free block could hold it. Rounding never makes a size smaller, and adds at most a sixteenth to its room. | One call is in the heap at a time, and frees only a block that's held. Others write only below the heap or in held blocks. |
+| A nested call (nesting_proof.stet) | It keeps out of the backlog and other levels' journals. It uses another level's stock only if it found that level idle and has reserved it. In the heap it touches only the first two words of a block that it frees, the link of the newest free in its own journal, and bookkeeping: its own block's, and for `share` the newest on its level's list in the roster. It shows in the activity word while it uses a stock, its journal or an existing count of shares, and puts that word back. | The handlers that cut in put the activity word back too, and don't damage the words that say where its journal and the roster are open, or which free is the newest in its journal. |
 | The outermost call (owner_proof.stet) | It shows in the activity word while it allocates, frees or settles, so a handler that cuts in is nested. It reserves a stock while it adds a block, and puts the word back when it leaves. | Its work on the heap and the journals doesn't stray into the activity word. |
-| A deferred free (owner_proof.stet, core/journal_proof.stet, core/backlog_proof.stet) | It's passed on exactly once at each stage: into its level's journal, from there to the backlog, and from there to the heap. Collecting a journal takes every entry that was there, and loses or repeats none, however many its level adds meanwhile. | A block isn't freed again while it waits, and its link isn't written. Nothing else touches a journal in the middle of an entry, and only the outermost call touches the backlog. |
+| A deferred free (owner_proof.stet, core/journal_proof.stet, core/backlog_proof.stet) | It's passed on exactly once at each stage: into its level's journal, from there to the backlog, and from there to the heap. Collecting a journal takes every entry that was there, with the oldest free first, and loses or repeats none, however many its level adds meanwhile. | A block isn't freed again while it waits, and nothing else writes its link. Nothing else touches a journal in the middle of an entry, and only the outermost call touches the backlog. |
 | A stock (core/stock_proof.stet) | A loan or a refill gives no block twice and loses none, however many the stock's level takes meanwhile. A block is lent exactly when the lender stays above its minimum, and the lender can take all the others. | There's one borrower or refill at a time, a refill is only of a stock that's short, and neither cuts into a withdrawal. |
 | Choosing a stock (owner_proof.stet) | A call takes directly only from its own level's stocks, and from another's only by a loan. Either way, the stock's `block_size` is enough for the request. | Nothing. |
-| The count of shares (core/tally_proof.stet) | It stays right, whatever handlers add, release or take back meanwhile. A release is found to be the last exactly when it gave up the last share. A share is never found to be the only one while another is held, and always is if there was no other when the call began. | The count was right when the call began, and is under 2³². The handlers that cut in each hold a share, and leave the count as these calls are proved to. |
+| The count of shares (core/tally_proof.stet) | It stays right, whatever handlers add, release or take back meanwhile. A release is found to be the last exactly when it gave up the last share. A share is never found to be the only one while another is held, and always is if there was no other when the call began. An addition is accepted only if the block then has at most 2³⁰ shares, so the count never goes round, and is refused only if its own share was past that. | The count was right when the call began, and within the limit, but for one addition that each lower level has yet to check. The handlers that cut in each hold a share, and leave the count as these calls are proved to. |
 | Sharing (owner_proof.stet) | The last release frees the block and its bookkeeping, once each, and any other frees neither. Taking back the only share frees just the bookkeeping, and a refusal frees neither. `share` is refused exactly when its request for bookkeeping is. A share, or a block that's handed back, has the original's address and size. Only the outermost call takes bookkeeping off the roster, which it does before it frees it. | The count says rightly which share is the last or the only one. |
 | One block's wipe (core/wiping_proof.stet) | It goes 256 bytes at a time. When it's done, all that the holder could write is zero, but for the first word, which has the journal's link. It keeps to its block, and never panics. | Nothing else writes in those words meanwhile. |
 | Which blocks are wiped (owner_proof.stet) | With wiping on, a free or a last release begins a wipe of the whole block, and nothing else begins one. The block goes back to the heap only when its wipe is done. Bookkeeping isn't wiped. With wiping off, there's no wipe. | A block's address is a multiple of 8, which is how it's told from bookkeeping. |
 
-The heap's proof is written in copies of five of its functions, which are proved to do just what the originals do. So an edit to `new`, `allocate`, `free`, `find` or `resize` in core/heap.stet has to be made in core/heap_proof.stet too. The same goes for `release`, `is_only_share` and `undisturbed_sum` in core/tally.stet, and core/tally_proof.stet. Use `stet prove --thorough`, and commit proofs/found/.
+The heap's proof is written in copies of five of its functions, which are proved to do just what the originals do. So an edit to `new`, `allocate`, `free`, `find` or `resize` in core/heap.stet has to be made in core/heap_proof.stet too. The same goes for `add`, `release`, `is_only_share`, `undisturbed_sum` and `sum` in core/tally.stet, and for `collect` in core/journal.stet, each with its own proof file. Use `stet prove --thorough`, and commit proofs/found/.
 
 ## What's only tested
 No proof says that:
 - `Allocator.new` follows the `Config`, including `wipe`, `batch` and each stock's minimum;
-- `allocate` asks the heap for the caller's size, and returns the very block that it got;
+- `allocate` asks the heap for the caller's size, rounded if a stock could hold it, and returns the very block that it got;
 - a stock is given the very blocks that the heap gave for it, as large as its plan says;
+- a freed packet's room serves the next refill or outermost request;
+- the highest level has first call on the room that frees make together, or that the heap counts that room rightly (`Heap.has_room`), and reads no held block as it does;
 - the outermost call writes nowhere but through the parts above, and so never in a held block;
 - the outermost call gets round to every journal, every waiting free and every refill;
-- with wiping on, no block is handed out with an earlier holder's bytes, and every wipe is done when ordinary code returns;
+- with wiping on, a new allocator clears the memory, no block is handed out with an earlier holder's bytes, and every wipe is done when ordinary code returns;
+- blocks are wiped in the order given above, from start to finish;
+- `add_share` panics when its addition is refused;
 - `share` starts the count at one, and shows in the activity word until it has joined the roster;
 - the roster's lists stay whole, and the census is right;
 - a call tries every lender;
-- a whole call never panics;
+- a whole call never panics otherwise;
 - the bounds are the numbers in the table of steps.
 
 tests/rig.stet watches every step of the whole allocator, and checks that:
 - blocks never overlap, and the allocator never touches one that's held or has a share held;
 - a handler never uses the heap, another level's journal or a level's stock in the middle of a call's work on them, which the rig judges without the activity word;
 - a loan leaves the lender above its minimum, and a call isn't refused what its own stock or an idle level had, unless a refill came during the call;
-- after each call by ordinary code, every deferred free has been applied exactly once, and every stock is full unless the heap would refuse it a block;
+- after each call by ordinary code, every deferred free has been applied exactly once, and every stock is full unless the heap has no hole as large as one of its blocks leaves;
 - the census has just the blocks and shares that the rig counted, so no bookkeeping is lost;
 - a block is taken back only by its last holder, and always if the other releases had returned;
 - with wiping on, no word that a holder wrote is in a new block, or is left outside the held and shared blocks after a call by ordinary code;
+- a level's blocks are wiped in order, and an outermost call's own after those whose frees had returned;
 - an outermost handler that isn't interrupted does a whole batch of that work.
 
-It's run on ten small systems, with wiping off and on, and on one with a wipe of two batches. Each is tried with two interrupts at every step and level, and those with wiping off also with three of rising level. slow/three_interrupts.stet tries them all with three at any levels. Generated systems, long random storms, storms of sharing and nearly full heaps go beyond those, with wiping off and on too. Plain tests show that the highest level is refilled first, and that a block can have a million shares. test/misuse.sh shows that a misused share doesn't compile.
+It's run on ten small systems, with wiping off and on, and on one with a wipe of two batches. Each is tried with two interrupts at every step and level, and those with wiping off also with three of rising level. slow/three_interrupts.stet tries them all with three at any levels. Generated systems, long random storms, storms of sharing and nearly full heaps go beyond those, with wiping off and on too. Other generated tests show that the highest level gets as much as if the frees had all been applied first, and that with wiping on, a new allocator's memory doesn't depend on what was in it. Plain tests show that the highest level is refilled first, and that a block can have a million shares. test/leaked_shares.stet leaks shares until `add_share` panics, and test/misuse.sh shows that a misused share doesn't compile.
 
 ## What's checked at run time
 A call panics if its level is above `top_level`, or isn't above every call that's under way. `add_share` panics past the limit of shares. Giving a block or a share to an allocator that it didn't come from isn't reliably caught, and can leave two holders with the same bytes.
