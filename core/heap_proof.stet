@@ -317,7 +317,7 @@ pub proof fn Heap.ignores_foreign_words(
   if layout.spans.has(block) { @stands_alone(layout, block) }
   prove every other, _ in layout.spans { layout.is_clear_of(other, address) }
 
-  prove @can_fence(layout, address) by { unfold @can_fence(layout, address) }
+  prove @can_fence(layout, address)
   prove not layout.lists.has_link_at(address)
 
   @lists_are_kept(memory, written, layout.lists)
@@ -365,9 +365,7 @@ fn Heap.staged_find(
   if closest != no_block {
     proof @look_at(before, layout, closest)
     span = span_in(memory.load(header_of(closest)))
-    prove span == layout.span(closest)
     if span >= needed { return (closest, span) }
-    proof if needed < 256 { small_bins_are_exact(span) }
     proof bins_rise(span, needed - 8)
   }
 
@@ -402,7 +400,6 @@ fn Heap.staged_resize(
     @proved_link(edit memory, proof_only(lists.without(block)), block, bin_of(span))
   }
 
-  prove @only_lists_differ(before, memory, lists)
   @proved_tag(edit memory, proof_only(lists.moved(block, span)), block, span)
 }
 

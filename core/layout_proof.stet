@@ -146,11 +146,6 @@ spec fn Heap.can_tag(self, memory: Fenced, lists: Lists, block: Int, span: Int) 
     and not lists.has(block + span - 8)
 }
 
-proof fn small_bins_are_exact(span: Int) {
-  require 0 <= span < 256
-  claim bin_for(span) == span / 8
-}
-
 // The span of the block that's cut for a request.
 spec fn span_for(size: Int) -> Int { max((size + 11) / 8 * 8, 16) }
 
@@ -251,9 +246,7 @@ proof fn Heap.cut_is_tiled(
     @look_at(memory, layout, end)
   }
 
-  prove every other, _ in after.lists.bins { after.spans.has(other) } by {
-    prove after.lists.has(other)
-  }
+  prove every other, _ in after.lists.bins { after.spans.has(other) }
 }
 
 proof fn Heap.merge_is_tiled(
@@ -319,7 +312,6 @@ proof fn Heap.tags_are_no_links(self, memory: Fenced, layout: Layout, block: Int
   claim not layout.lists.has_link_at(block - 4) and not layout.lists.has_link_at(block - 8)
 
   @look_at(memory, layout, block - 8)
-  if block != @end { @stands_alone(layout, block) }
 }
 
 proof fn reads_header(header: u32) {

@@ -229,20 +229,13 @@ fn Heap.proved_link(self, edit memory: Fenced, lists: ProofOnly<Lists>, block: A
   }
 
   proof if next != 0 { @marks_are_kept(before, memory) }
-  prove @has_bitmap(memory) by {
-    unfold @has_bitmap(before)
-    unfold @has_bitmap(memory)
-  }
 
   proof ages_grow(lists.history, block)
   spec grown = lists.with_block(block, bin)
-  prove every other in 0..@bin_count() { leads_on(memory, grown, @bins + 4 * other, other) } by {
-    unfold @has_links(before, lists)
-  }
+  prove every other in 0..@bin_count() { leads_on(memory, grown, @bins + 4 * other, other) }
 
   prove every other, _ in grown.bins { @is_linked(memory, grown, other) } by {
     if other != block { @neighbors_are_linked(before, lists, other) }
-    cases other == block, other == next
   }
 }
 
@@ -326,13 +319,9 @@ fn Heap.proved_search(self, edit memory: Fenced, lowest: u32) -> u32? {
   proof lowest_bit_from(before.at(@summary), row + 1)
   proof lowest_bit(before.at(@bitmap + 4 * rows.trailing_zeros()))
   prove rows == 0
-      or (rows.trailing_zeros() < @rows()
-        and before.at(@bitmap + 4 * rows.trailing_zeros()) != 0) by {
-    unfold @is_summed_up(before)
-  }
+    or (rows.trailing_zeros() < @rows() and before.at(@bitmap + 4 * rows.trailing_zeros()) != 0)
 
   found = @first_filled_bin(edit memory, lowest)
-  prove if found is some(bin) { lowest <= bin < 32 * @rows() and @is_marked(before, bin) }
   prove every bin in lowest..@bin_count() { found is not none or not @is_marked(before, bin) } by {
     lowest_bit(before.at(@bitmap + 4 * (bin / 32)))
   }
