@@ -218,7 +218,7 @@ tests/rig.stet watches every step of the whole allocator, and checks that:
 - a level's blocks are wiped in order, and an outermost call's own after those whose frees had returned;
 - an outermost handler that isn't interrupted does a whole batch of that work.
 
-It's run on ten small systems, with wiping off and on, and on one with a wipe of two batches. Each is tried with two interrupts at every step and level, and those with wiping off also with three of rising level. slow/three_interrupts.stet tries them all with three at any levels. Generated systems, long random storms, storms of sharing and nearly full heaps go beyond those, with wiping off and on too. Other generated tests show that the highest level gets as much as if the frees had all been applied first, and that with wiping on, a new allocator's memory doesn't depend on what was in it. Plain tests show that the highest level is refilled first, and that a block can have a million shares. test/leaked_shares.stet leaks shares until `add_share` panics, and test/misuse.sh shows that a misused share doesn't compile.
+It's run on ten small systems, with wiping off and on, and on one with a wipe of two batches. Each is tried with two interrupts at every step and level, and those with wiping off also with three of rising level. slow/three_interrupts.stet tries them all with three at any levels. Generated systems, long random storms, storms of sharing and nearly full heaps go beyond those, with wiping off and on too. Other generated tests show that the highest level gets as much as if the frees had all been applied first, and that with wiping on, a new allocator's memory doesn't depend on what was in it. Plain tests show that the highest level is refilled first, and that a block can have a million shares. slow/leaked_shares.stet leaks shares until `add_share` panics, and test/misuse.sh shows that a misused share doesn't compile.
 
 ## What's checked at run time
 A call panics if its level is above `top_level`, or isn't above every call that's under way. `add_share` panics past the limit of shares. Giving a block or a share to an allocator that it didn't come from isn't reliably caught, and can leave two holders with the same bytes.
