@@ -1,85 +1,43 @@
 // Stories of refills in a full heap, on the driver, as a user of the package would write them.
-import nestalloc { Block, Config, Level, Share, StockPlan, is_in_use }
+import nestalloc { Config, Share, StockPlan }
 import random
-import nestalloc/driver { Firmware, Interrupt, Processor }
-
-// What a handler does. It keeps the blocks that it receives, and frees those of the row by number.
-type Job = receive(Size, Size) | free(List<Size>) | settle
-
-type Ports {
-  // The jobs of levels 1 and 2.
-  jobs: List<Job> = [:settle, :settle],
-  // The blocks that ordinary code allocated in a row, until each is given up.
-  row: List<Block?> = [],
-  // Whether the level 1 handler was nested when it last ran.
-  was_nested: Bool = false,
+import ./router {
+  Cpu, cut_into, first_share, free, keep, land, receive, run_handler, settle, start, stock_sizes,
+  take_out,
 }
 
-Ports is Firmware {
-  fn handle_interrupt(edit cpu: Processor<Ports>) {
-    if cpu.level == 1 { cpu.firmware.was_nested = is_in_use(cpu.ram) }
-    match copy cpu.firmware.jobs[cpu.level - 1] {
-      :receive(count, size) => for _ in 0..count { expect cpu.allocate(size) is not none }
-      :free(numbers) => for number in numbers { cpu.free(numbered(edit cpu, number)) }
-      :settle => cpu.settle()
-    }
-  }
-}
-
-// The row is numbered from 1.
-fn numbered(edit cpu: Processor<Ports>, number: Size) -> Block {
-  cpu.firmware.row[number - 1].take() else panic("the block is still held")
-}
-
-fn stock_sizes(cpu: Processor<Ports>) -> List<Size> {
-  cpu.allocator.stock_counts(cpu.ram).map(count => count.blocks)
-}
-
-fn run_handler(edit cpu: Processor<Ports>, level: Level, job: Job) {
-  cpu.firmware.jobs[level - 1] = job
-  cpu.interrupt(level)
-}
-
-// Ordinary code settles, and the level 1 handler cuts in after its second step.
-fn cut_into_settle(edit cpu: Processor<Ports>, job: Job) {
-  cpu.firmware.jobs[0] = job
-  cpu.schedule(Interrupt { step: cpu.steps + 2, level: 1 })
-  cpu.settle()
-  expect cpu.firmware.was_nested
-}
-
-fn full_of_packets(memory_size: u32, size: u32) -> Processor<Ports> {
+fn full_of_packets(memory_size: u32, size: u32) -> Cpu {
   plan = StockPlan { level: 1, block_size: size, capacity: 4, minimum: 4 }
   config = Config { top_level: 2, stocks: [plan], wipe: each(false, true) }
-  var cpu = Processor.new(memory_size, config, Ports {})
-  while cpu.allocate(size) is some(packet) { cpu.firmware.row.push(take packet) }
+  var cpu = start(config, memory_size)
+  while cpu.allocate(size) is some(packet) { _ = keep(edit cpu, take packet) }
   cpu
 }
 
-fn share_packet(edit cpu: Processor<Ports>, number: Size) -> Share {
-  :shared(share) = cpu.share(numbered(edit cpu, number)) else panic("there's room to share")
-  share
+fn share_packet(edit cpu: Cpu, number: Size) -> Share {
+  packet = take_out(edit cpu, number)
+  first_share(edit cpu, take packet)
 }
 
 test "a stock is refilled from freed packets' rooms, after other packets were shared" {
   (kib, size, shares) = each((32, 1514, 3), (1024, 1514, 5), (256, 9000, 1))
   var cpu = full_of_packets(u32(kib * 1024), u32(size))
-  for number in 2..=cpu.firmware.row.size by 2 { cpu.free(numbered(edit cpu, number)) }
+  for number in 2..=cpu.firmware.blocks.size by 2 { free(edit cpu, [number]) }
   for index in 0..shares { _ = share_packet(edit cpu, 2 * index + 1) }
-  cut_into_settle(edit cpu, :receive(4, size))
+  cut_into(edit cpu, receive(_, 4, size))
   expect stock_sizes(cpu) == [4]
 
   expect cpu.allocate(size) is not none
-  run_handler(edit cpu, 1, :receive(1, size))
+  run_handler(edit cpu, 1, receive(_, 1, size))
   expect stock_sizes(cpu) == [4]
 }
 
 test "a last release refills a stock from its packet's room" {
   var cpu = full_of_packets(32 * 1024, 1514)
-  cpu.free(numbered(edit cpu, 2))
+  free(edit cpu, [2])
   for number in [4, 6, 8] { _ = share_packet(edit cpu, number) }
   last = share_packet(edit cpu, 10)
-  cut_into_settle(edit cpu, :receive(4, 1514))
+  cut_into(edit cpu, receive(_, 4, 1514))
 
   before = stock_sizes(cpu)[0]
   cpu.release(take last)
@@ -90,23 +48,23 @@ const four_small = StockPlan { level: 1, block_size: 128, capacity: 4, minimum: 
 const one_large = StockPlan { level: 2, block_size: 1536, capacity: 1, minimum: 1 }
 
 // Ordinary code allocates a row of blocks, and then all the rest of the heap.
-fn full_with_row(config: Config, sizes: [Size]) -> Processor<Ports> {
-  var cpu = Processor.new(32 * 1024, config, Ports {})
+fn full_with_row(config: Config, sizes: [Size]) -> Cpu {
+  var cpu = start(config)
   for size in sizes {
     block = cpu.allocate(size) else panic("the heap has room for the row")
-    cpu.firmware.row.push(take block)
+    _ = keep(edit cpu, take block)
   }
 
   while cpu.allocate(8) is not none {}
   cpu
 }
 
-fn empty_stock(edit cpu: Processor<Ports>, plan: StockPlan) {
-  run_handler(edit cpu, plan.level, :receive(plan.capacity, plan.block_size))
+fn empty_stock(edit cpu: Cpu, plan: StockPlan) {
+  run_handler(edit cpu, plan.level, receive(_, plan.capacity, plan.block_size))
 }
 
 // Both stocks are empty, and a row of twelve blocks has the room for either.
-fn contest(batch: u16, wipe: Bool) -> Processor<Ports> {
+fn contest(batch: u16, wipe: Bool) -> Cpu {
   config = Config { top_level: 2, stocks: [four_small, one_large], batch, wipe }
   var cpu = full_with_row(config, List.filled(12, 128))
   for plan in config.stocks { empty_stock(edit cpu, plan) }
@@ -119,13 +77,8 @@ fn first(count: Size) -> List<Size> { List.filled_by(count, index => index + 1) 
 test "the highest level gets the room that several frees make, and a lower one what it can't use" {
   var cpu = contest(each(1, 8, 12), each(false, true))
   (count, refilled) = each((12, [0, 1]), (11, [4, 0]))
-  cut_into_settle(edit cpu, :free(first(count)))
+  cut_into(edit cpu, free(_, first(count)))
   expect stock_sizes(cpu) == refilled
-}
-
-fn land_level_2(edit cpu: Processor<Ports>, steps_from_now: Size, job: Job) {
-  cpu.firmware.jobs[1] = job
-  cpu.schedule(Interrupt { step: cpu.steps + steps_from_now, level: 2 })
 }
 
 test "a handler that lands anywhere in the settling doesn't give that room to a lower level" {
@@ -133,19 +86,19 @@ test "a handler that lands anywhere in the settling doesn't give that room to a 
   wipe = each(false, true)
   for step in 2..Int.max_value() {
     var cpu = contest(8, wipe)
-    start = cpu.steps
-    land_level_2(edit cpu, step, :settle)
-    cut_into_settle(edit cpu, :free(first(12)))
+    first_step = cpu.steps
+    land(edit cpu, 2, step, settle)
+    cut_into(edit cpu, free(_, first(12)))
     expect stock_sizes(cpu) == [0, 1]
-    if cpu.steps <= start + step { break }
+    if cpu.steps <= first_step + step { break }
   }
 }
 
 // The first six take more than 130 steps to defer and apply.
 test "frees that come while others are being settled count toward the same room" {
   var cpu = contest(each(1, 12), each(false, true))
-  land_level_2(edit cpu, each(2..130), :free(first(12)[6..]))
-  cut_into_settle(edit cpu, :free(first(6)))
+  land(edit cpu, 2, each(2..130), free(_, first(12)[6..]))
+  cut_into(edit cpu, free(_, first(6)))
   expect stock_sizes(cpu) == [0, 1]
 }
 
@@ -162,20 +115,20 @@ test "the highest level gets as much as if the frees had all been applied first"
   rng.shuffle(edit freed)
 
   var twin = full_with_row(config, sizes)
-  run_handler(edit twin, 1, :free(freed))
+  run_handler(edit twin, 1, free(_, freed))
   twin.settle()
-  land_level_2(edit twin, 2, :receive(high.capacity, high.block_size))
+  land(edit twin, 2, 2, receive(_, high.capacity, high.block_size))
   twin.settle()
 
   var cpu = full_with_row(config, sizes)
   for plan in config.stocks { empty_stock(edit cpu, plan) }
-  cut_into_settle(edit cpu, :free(freed))
+  cut_into(edit cpu, free(_, freed))
   expect stock_sizes(cpu)[1] == stock_sizes(twin)[1]
   expect stock_sizes(cpu)[0] == low.capacity or cpu.census().largest_free < low.block_size + 4
 }
 
 // Level 2 lacks two packets' blocks. Freeing 1 or 3 makes room for one, and 4 takes 5,000 steps.
-fn before_long_wipe() -> Processor<Ports> {
+fn before_long_wipe() -> Cpu {
   two_large = StockPlan { ..one_large, capacity: 2, minimum: 2 }
   config = Config { top_level: 2, stocks: [four_small, two_large], wipe: true }
   var cpu = full_with_row(config, [1536, 8, 1536, 20_000])
@@ -186,14 +139,14 @@ fn before_long_wipe() -> Processor<Ports> {
 test "the highest level doesn't wait out a long wipe once the heap can fill its stock" {
   var cpu = before_long_wipe()
   empty_stock(edit cpu, four_small)
-  land_level_2(edit cpu, 2000, :receive(2, 1536))
-  cut_into_settle(edit cpu, :free([1, 3, 4]))
+  land(edit cpu, 2, 2000, receive(_, 2, 1536))
+  cut_into(edit cpu, free(_, [1, 3, 4]))
   expect stock_sizes(cpu) == [4, 2]
 }
 
 test "the only stock that's short gets what room there is, all through a long wipe" {
   var cpu = before_long_wipe()
-  land_level_2(edit cpu, 2000, :receive(1, 1536))
-  cut_into_settle(edit cpu, :free([1, 4]))
+  land(edit cpu, 2, 2000, receive(_, 1, 1536))
+  cut_into(edit cpu, free(_, [1, 4]))
   expect stock_sizes(cpu) == [4, 2]
 }
