@@ -1,9 +1,129 @@
-// Stories of refills in a full heap, on the driver, as a user of the package would write them.
-import nestalloc { Config, Share, StockPlan }
+// Tests of how stocks are refilled: first in plain memory, and then on the driver in a full heap.
+import nestalloc {
+  Allocator, Block, Config, Ram, Share, StockPlan, nested, small_and_large, stock_sizes, take_all,
+}
 import random
 import ./router {
-  Cpu, cut_into, first_share, free, keep, land, receive, run_handler, settle, start, stock_sizes,
-  take_out,
+  Cpu, cut_into, first_share, free, keep, land, receive, run_handler, settle, start, take_out,
+}
+
+test "a handler refills one batch, and ordinary code refills the rest" {
+  var ram = Ram(4096)
+  allocator = Allocator(edit ram, small_and_large)
+  nested(allocator, edit ram, (edit inner) => { _ = take_all(allocator, edit inner, 1, 1) })
+  allocator.settle(edit ram, 1)
+  expect stock_sizes(allocator.census(ram)) == [0, 2]
+  allocator.settle(edit ram, 0)
+  expect stock_sizes(allocator.census(ram)) == [3, 2]
+}
+
+test "a stock serves an outermost call when the heap is empty, and is refilled by the next free" {
+  var ram = Ram(4096)
+  allocator = Allocator(edit ram, small_and_large)
+  var blocks = take_all(allocator, edit ram, 1, 100)
+  expect stock_sizes(allocator.census(ram)) == [0, 0]
+  allocator.free(edit ram, 1, blocks.remove(0))
+  expect stock_sizes(allocator.census(ram)) == [1, 0]
+  for block in take blocks { allocator.free(edit ram, 0, block) }
+  expect stock_sizes(allocator.census(ram)) == [3, 2]
+}
+
+// The stocks are listed out of order, since their order in a config mustn't matter.
+const three_ranks = Config {
+  top_level: 3,
+  batch: 1,
+  stocks: [
+    StockPlan { level: 2, block_size: 100, capacity: 1 },
+    StockPlan { level: 3, block_size: 100, capacity: 1 },
+    StockPlan { level: 1, block_size: 100, capacity: 1 },
+  ],
+}
+
+// Returns blocks that leave a hole of the stocks' size each. Either end's level may ask first.
+fn drain_ranks(allocator: Allocator, edit ram: Ram) -> List<Block> {
+  var blocks = List<Block>()
+  for level in each([1, 2, 3], [3, 2, 1]) {
+    blocks.append(take_all(allocator, edit ram, level, 100))
+  }
+
+  expect stock_sizes(allocator.census(ram)) == [0, 0, 0]
+  blocks
+}
+
+test "when the heap has room for one refill, the highest level gets it, whoever made the room" {
+  var ram = Ram(4096)
+  allocator = Allocator(edit ram, Config { ..three_ranks, batch: 8 })
+  var blocks = drain_ranks(allocator, edit ram)
+  level = each(0..=3)
+  for filled in [[0, 0, 1], [0, 1, 1], [1, 1, 1]] {
+    allocator.free(edit ram, level, blocks.remove(0))
+    expect stock_sizes(allocator.census(ram)) == filled
+  }
+}
+
+test "a handler's batch goes to the highest level that's short, which needn't be its own" {
+  var ram = Ram(4096)
+  allocator = Allocator(edit ram, three_ranks)
+  nested(allocator, edit ram, (edit inner) => {
+    for level in 1..=3 { _ = allocator.allocate(edit inner, level, 100) }
+  })
+
+  level = each(1..=3)
+  for filled in [[0, 0, 1], [0, 1, 1], [1, 1, 1]] {
+    allocator.settle(edit ram, level)
+    expect stock_sizes(allocator.census(ram)) == filled
+  }
+}
+
+test "a stock that the heap has no room for doesn't hold up a lower level's" {
+  var ram = Ram(4096)
+  large = StockPlan { level: 2, block_size: 500, capacity: 1 }
+  small = StockPlan { level: 1, block_size: 100, capacity: 1 }
+  allocator = Allocator(edit ram, Config { top_level: 2, stocks: [large, small] })
+  var blocks = take_all(allocator, edit ram, 1, 100)
+  _ = allocator.allocate(edit ram, 2, 500)
+  allocator.free(edit ram, 0, blocks.remove(0))
+  expect stock_sizes(allocator.census(ram)) == [1, 0]
+}
+
+const frame_stock = StockPlan { level: 2, block_size: 1514, capacity: 1 }
+
+// Leaves the heap with just two holes, from blocks of 1,514 and 1,500 bytes. The smaller is freed
+// last, so the heap looks at it first.
+fn leave_two_holes(allocator: Allocator, edit ram: Ram) {
+  larger = allocator.allocate(edit ram, 0, 1514) else panic("the heap has room")
+  _ = allocator.allocate(edit ram, 0, 8)
+  smaller = allocator.allocate(edit ram, 0, 1500) else panic("the heap has room")
+  while allocator.census(ram).free_bytes > 0 { _ = allocator.allocate(edit ram, 0, 8) }
+  allocator.free(edit ram, 0, take larger)
+  allocator.free(edit ram, 0, take smaller)
+}
+
+test "a smaller block's hole doesn't hide the room for a stock" {
+  var ram = Ram(8192)
+  allocator = Allocator(edit ram, Config { top_level: 2, stocks: [frame_stock] })
+  leave_two_holes(allocator, edit ram)
+  nested(allocator, edit ram, (edit inner) => { _ = allocator.allocate(edit inner, 2, 1514) })
+  allocator.settle(edit ram, 0)
+  expect stock_sizes(allocator.census(ram)) == [1]
+
+  expect allocator.allocate(edit ram, each(0..=2), 1500) is not none
+  expect stock_sizes(allocator.census(ram)) == [1]
+}
+
+test "two stocks of nearly one size are each refilled from one of two holes" {
+  var ram = Ram(8192)
+  lower = StockPlan { level: 1, block_size: 1500, capacity: 1 }
+  allocator = Allocator(edit ram, Config { top_level: 2, stocks: [lower, frame_stock] })
+  leave_two_holes(allocator, edit ram)
+  nested(allocator, edit ram, (edit inner) => {
+    for level in 1..=2 { _ = allocator.allocate(edit inner, level, 1500) }
+  })
+
+  // A handler may leave the second refill to the next call.
+  allocator.settle(edit ram, each(0..=2))
+  allocator.settle(edit ram, 0)
+  expect stock_sizes(allocator.census(ram)) == [1, 1]
 }
 
 fn full_of_packets(memory_size: u32, size: u32) -> Cpu {
@@ -25,11 +145,11 @@ test "a stock is refilled from freed packets' rooms, after other packets were sh
   for number in 2..=cpu.firmware.blocks.size by 2 { free(edit cpu, [number]) }
   for index in 0..shares { _ = share_packet(edit cpu, 2 * index + 1) }
   cut_into(edit cpu, receive(_, 4, size))
-  expect stock_sizes(cpu) == [4]
+  expect stock_sizes(cpu.census()) == [4]
 
   expect cpu.allocate(size) is not none
   run_handler(edit cpu, 1, receive(_, 1, size))
-  expect stock_sizes(cpu) == [4]
+  expect stock_sizes(cpu.census()) == [4]
 }
 
 test "a last release refills a stock from its packet's room" {
@@ -39,9 +159,9 @@ test "a last release refills a stock from its packet's room" {
   last = share_packet(edit cpu, 10)
   cut_into(edit cpu, receive(_, 4, 1514))
 
-  before = stock_sizes(cpu)[0]
+  before = stock_sizes(cpu.census())[0]
   cpu.release(take last)
-  expect stock_sizes(cpu) == [before + 1]
+  expect stock_sizes(cpu.census()) == [before + 1]
 }
 
 const four_small = StockPlan { level: 1, block_size: 128, capacity: 4, minimum: 4 }
@@ -68,7 +188,7 @@ fn contest(batch: u16, wipe: Bool) -> Cpu {
   config = Config { top_level: 2, stocks: [four_small, one_large], batch, wipe }
   var cpu = full_with_row(config, List.filled(12, 128))
   for plan in config.stocks { empty_stock(edit cpu, plan) }
-  expect stock_sizes(cpu) == [0, 0]
+  expect stock_sizes(cpu.census()) == [0, 0]
   cpu
 }
 
@@ -78,7 +198,7 @@ test "the highest level gets the room that several frees make, and a lower one w
   var cpu = contest(each(1, 8, 12), each(false, true))
   (count, refilled) = each((12, [0, 1]), (11, [4, 0]))
   cut_into(edit cpu, free(_, first(count)))
-  expect stock_sizes(cpu) == refilled
+  expect stock_sizes(cpu.census()) == refilled
 }
 
 test "a handler that lands anywhere in the settling doesn't give that room to a lower level" {
@@ -89,7 +209,7 @@ test "a handler that lands anywhere in the settling doesn't give that room to a 
     first_step = cpu.steps
     land(edit cpu, 2, step, settle)
     cut_into(edit cpu, free(_, first(12)))
-    expect stock_sizes(cpu) == [0, 1]
+    expect stock_sizes(cpu.census()) == [0, 1]
     if cpu.steps <= first_step + step { break }
   }
 }
@@ -99,7 +219,7 @@ test "frees that come while others are being settled count toward the same room"
   var cpu = contest(each(1, 12), each(false, true))
   land(edit cpu, 2, each(2..130), free(_, first(12)[6..]))
   cut_into(edit cpu, free(_, first(6)))
-  expect stock_sizes(cpu) == [0, 1]
+  expect stock_sizes(cpu.census()) == [0, 1]
 }
 
 // Any blocks of a row are freed, in any order. What the highest level should get is measured in a
@@ -123,8 +243,9 @@ test "the highest level gets as much as if the frees had all been applied first"
   var cpu = full_with_row(config, sizes)
   for plan in config.stocks { empty_stock(edit cpu, plan) }
   cut_into(edit cpu, free(_, freed))
-  expect stock_sizes(cpu)[1] == stock_sizes(twin)[1]
-  expect stock_sizes(cpu)[0] == low.capacity or cpu.census().largest_free < low.block_size + 4
+  expect stock_sizes(cpu.census())[1] == stock_sizes(twin.census())[1]
+  expect stock_sizes(cpu.census())[0] == low.capacity
+    or cpu.census().largest_free < low.block_size + 4
 }
 
 // Level 2 lacks two packets' blocks. Freeing 1 or 3 makes room for one, and 4 takes 5,000 steps.
@@ -141,12 +262,12 @@ test "the highest level doesn't wait out a long wipe once the heap can fill its 
   empty_stock(edit cpu, four_small)
   land(edit cpu, 2, 2000, receive(_, 2, 1536))
   cut_into(edit cpu, free(_, [1, 3, 4]))
-  expect stock_sizes(cpu) == [4, 2]
+  expect stock_sizes(cpu.census()) == [4, 2]
 }
 
 test "the only stock that's short gets what room there is, all through a long wipe" {
   var cpu = before_long_wipe()
   land(edit cpu, 2, 2000, receive(_, 1, 1536))
   cut_into(edit cpu, free(_, [1, 4]))
-  expect stock_sizes(cpu) == [4, 2]
+  expect stock_sizes(cpu.census()) == [4, 2]
 }

@@ -18,8 +18,6 @@ pub data Router {
   blocks: List<Block?> = [],
   shares: List<Share> = [],
   arrivals: List<Arrival> = [],
-  // For each handler that ended, how full the stocks were.
-  stocks_after: List<List<Size>> = [],
 }
 
 pub Router is Firmware {
@@ -27,17 +25,12 @@ pub Router is Firmware {
     arrival = Arrival { level: cpu.level, step: cpu.steps, is_nested: is_in_use(cpu.ram) }
     cpu.firmware.arrivals.push(arrival)
     if cpu.firmware.jobs[cpu.level].pop_front() is some(job) { job(edit cpu) } else { cpu.settle() }
-    cpu.firmware.stocks_after.push(stock_sizes(cpu))
   }
 }
 
 pub fn start(config: Config = Config { top_level: 2 }, memory_size: u32 = 32 * 1024) -> Cpu {
   jobs = List.filled_by(config.top_level + 1, _ => Deque<Job>())
   Processor.new(memory_size, config, Router { jobs })
-}
-
-pub fn stock_sizes(cpu: Cpu) -> List<Size> {
-  cpu.allocator.stock_counts(cpu.ram).map(count => count.blocks)
 }
 
 // For each handler that has begun, whether it was nested.

@@ -1,9 +1,174 @@
-// Stories of sharing on the driver, as a user of the package would write them.
-import nestalloc { Block, Config, Level, SharedBlock, StockPlan, bytes_of, shared_bytes }
+// Tests of sharing: first in plain memory, and then on the driver.
+import nestalloc {
+  Allocator, Block, Config, Level, Ram, Share, SharedBlock, StockPlan, bookkeeping_size, bytes_of,
+  nested, shared_bytes, small_and_large, stock_sizes, take_all, two_levels,
+}
+import sim
+import tasks
 import nestalloc/driver { for_each_schedule }
 import ./router {
   Cpu, assign, cut_into, filled, first_share, keep, land, next_share, release, run_handler, settle,
-  start, stock_sizes, take_out, were_nested, with_schedule,
+  start, take_out, were_nested, with_schedule,
+}
+
+fn share_new(allocator: Allocator, edit ram: Ram, level: Level, size: Size) -> Share {
+  block = allocator.allocate(edit ram, level, size) else panic("there's room for the block")
+  bytes_of(edit ram, block).fill(0x55)
+  :shared(share) = allocator.share(edit ram, level, take block) else panic("there's room to share")
+  share
+}
+
+test "a shared block is listed once, and is freed by its last release" {
+  var ram = Ram(64 * 1024)
+  allocator = Allocator(edit ram, Config { top_level: 2 })
+  (start, size) = (allocator.census(ram), each(1500, 0))
+  block = try allocator.allocate(edit ram, 0, size)
+  address = block.address
+  bytes_of(edit ram, block).fill(0x55)
+  :shared(first) = allocator.share(edit ram, 0, take block) else panic("the heap has room")
+
+  var shares = List.filled_by(4, _ => allocator.add_share(edit ram, 0, first))
+  shares.insert(each(0..=4), take first)
+  for left in reverse 1..=5 {
+    census = allocator.census(ram)
+    expect census.shared == [SharedBlock { address, shares: left }] and census.held.is_empty()
+    for share in shares {
+      expect share.address == address and share.size == size
+      expect shared_bytes(ram, share) == List.filled(size, u8(0x55))
+    }
+
+    allocator.release(edit ram, 0, shares.remove(0))
+  }
+
+  expect allocator.census(ram) == start
+}
+
+test "bookkeeping takes at most 16 bytes for each level plus 16, and a stock of that size serves" {
+  top_level = each(1..16)
+  size = bookkeeping_size(top_level)
+  expect size <= 16 * (top_level + 1) + 16 and bookkeeping_size(0) <= 32
+
+  var ram = Ram(4096)
+  plan = StockPlan { level: top_level, block_size: size, capacity: 2 }
+  allocator = Allocator(edit ram, Config { top_level, stocks: [plan] })
+  nested(allocator, edit ram, (edit inner) => {
+    _ = share_new(allocator, edit inner, top_level, 8)
+  })
+
+  expect allocator.census(ram).shared.size == 1 and stock_sizes(allocator.census(ram)) == [0]
+}
+
+test "a nested last release defers the block and its bookkeeping" {
+  var ram = Ram(4096)
+  allocator = Allocator(edit ram, Config { top_level: 1, batch: 1 })
+  start = allocator.census(ram)
+  var shares: List<Share> = [share_new(allocator, edit ram, 0, 100)]
+  nested(allocator, edit ram, (edit inner) => allocator.release(edit inner, 1, shares.remove(0)))
+  for deferred in [2, 1] {
+    census = allocator.census(ram)
+    expect census.deferred == deferred and census.shared.is_empty() and census.held.is_empty()
+    allocator.settle(edit ram, 1)
+  }
+
+  expect allocator.census(ram) == start
+}
+
+test "the last release refills a stock that was waiting for its room" {
+  var ram = Ram(4096)
+  plan = StockPlan { level: 1, block_size: 500, capacity: 1 }
+  allocator = Allocator(edit ram, Config { top_level: 1, stocks: [plan] })
+  share = share_new(allocator, edit ram, 0, 500)
+  _ = take_all(allocator, edit ram, 1, 8)
+  expect stock_sizes(allocator.census(ram)) == [0]
+  allocator.release(edit ram, each(0, 1), take share)
+  expect stock_sizes(allocator.census(ram)) == [1]
+}
+
+test "a held block isn't taken for bookkeeping, whatever is in it" {
+  var ram = Ram(4096)
+  allocator = Allocator(edit ram, two_levels)
+  share = share_new(allocator, edit ram, 0, 100)
+  forged = try allocator.allocate(edit ram, 0, bookkeeping_size(1))
+  before = allocator.census(ram)
+  ram.bytes.copy_items(share.bookkeeping, forged.address, forged.size)
+  expect allocator.census(ram) == before and before.held == [forged.address]
+}
+
+test "a block can have a million shares at once, which take no memory" {
+  var ram = Ram(4096)
+  allocator = Allocator(edit ram, two_levels)
+  start = allocator.census(ram)
+  first = share_new(allocator, edit ram, 0, 100)
+  free_bytes = allocator.census(ram).free_bytes
+  var shares = List.filled_by(1_000_000, _ => allocator.add_share(edit ram, 1, first))
+  census = allocator.census(ram)
+  expect census.shared[0].shares == 1_000_001 and census.free_bytes == free_bytes
+
+  shares.push(take first)
+  for share in take shares { allocator.release(edit ram, 0, share) }
+  expect allocator.census(ram) == start
+}
+
+// Adds a share to a block whose others were all added at the top level, and dropped.
+fn panics_with(shares: u32, level: Level) -> Bool {
+  tasks.isolated(() => {
+    var ram = Ram(4096)
+    allocator = Allocator(edit ram, two_levels)
+    share = share_new(allocator, edit ram, 0, 100)
+
+    // The top level's count is the last word of the bookkeeping.
+    ram.bytes.store_le32(share.bookkeeping + bookkeeping_size(1) - 4, shares - 2)
+    _ = allocator.add_share(edit ram, level, share)
+    expect allocator.census(ram).shared[0].shares == shares
+  }) catch tasks.StopReport(_) {
+    return true
+  }
+
+  false
+}
+
+test "a block can have 2^30 shares at once, and adding one more panics" {
+  sim.allow_panics(1)
+  level = each(0, 1)
+  expect not panics_with(1_073_741_824, level) and panics_with(1_073_741_825, level)
+}
+
+test "the only share can be taken back, and its bookkeeping is freed" {
+  var ram = Ram(4096)
+  allocator = Allocator(edit ram, two_levels)
+  start = allocator.census(ram)
+  first = share_new(allocator, edit ram, each(0, 1), 100)
+  address = first.address
+  second = allocator.add_share(edit ram, each(0, 1), first)
+
+  level = each(0, 1)
+  :refused(kept) = allocator.take_back(edit ram, level, take first) else panic("there are two")
+  expect allocator.census(ram).shared == [SharedBlock { address, shares: 2 }]
+  allocator.release(edit ram, each(0, 1), take second)
+  :taken(block) = allocator.take_back(edit ram, level, take kept) else panic("there's only one")
+
+  expect block.address == address and bytes_of(ram, block) == List.filled(100, u8(0x55))
+  census = allocator.census(ram)
+  expect census.held == [address] and census.shared.is_empty()
+  expect census.free_bytes == start.free_bytes - 104
+}
+
+test "a block that was taken back can be shared again while its old bookkeeping waits" {
+  var ram = Ram(4096)
+  allocator = Allocator(edit ram, small_and_large)
+  start = allocator.census(ram)
+  var shares: List<Share> = [share_new(allocator, edit ram, 0, 100)]
+  nested(allocator, edit ram, (edit inner) => {
+    :taken(block) = allocator.take_back(edit inner, 1, shares.remove(0)) else panic("it's alone")
+    :shared(share) = allocator.share(edit inner, 1, take block) else panic("the stock has a block")
+    shares.push(take share)
+  })
+
+  census = allocator.census(ram)
+  expect census.shared == [SharedBlock { address: shares[0].address, shares: 1 }]
+  expect census.deferred == 1 and census.held.is_empty()
+  allocator.release(edit ram, 0, shares.remove(0))
+  expect allocator.census(ram) == start
 }
 
 const frame = List.filled(1500, u8(0x55))
@@ -24,13 +189,17 @@ fn share_frame(edit cpu: Cpu, shares: Size) {
 
 fn share_counts(cpu: Cpu) -> List<Size> { cpu.census().shared.map(block => block.shares) }
 
+fn flood_from_stocks(edit cpu: Cpu) {
+  share_frame(edit cpu, 5)
+  expect cpu.allocator.stock_counts(cpu.ram).map(count => count.blocks) == [1, 3]
+}
+
 test "a nested handler shares a frame with one block from each of its stocks" {
   small = StockPlan { level: 1, block_size: 128, capacity: 2 }
   large = StockPlan { level: 1, block_size: 1536, capacity: 4 }
   var cpu = start_large(Config { top_level: 2, stocks: [large, small] })
-  cut_into(edit cpu, share_frame(_, 5), (edit inner) => { _ = inner.allocate(200) })
-  expect cpu.firmware.stocks_after == [[1, 3]]
-  expect stock_sizes(cpu) == [2, 4] and share_counts(cpu) == [5]
+  cut_into(edit cpu, flood_from_stocks, (edit inner) => { _ = inner.allocate(200) })
+  expect stock_sizes(cpu.census()) == [2, 4] and share_counts(cpu) == [5]
   expect cpu.longest[1].nested <= cpu.allocator.sharing_bounds(1).share.nested
 }
 
