@@ -44,6 +44,17 @@ test "an interrupt can be raised between calls" {
   expect cpu.firmware.seen == [:load(0), :store(0, 4), :store(0, 0), :load(4)]
 }
 
+test "an interrupt whose step has passed is raised before the next one" {
+  var cpu = Processor.new(32 * 1024, Config { top_level: 2 }, Logger {})
+  cpu.settle()
+  cpu.schedule(Interrupt { step: 0, level: 1 })
+  expect cpu.steps == 4 and cpu.firmware.log.is_empty()
+
+  cpu.settle()
+  expect cpu.firmware.log == ["1 begins at 4", "1 ends at 8"] and cpu.steps == 12
+  expect cpu.longest[1] == LongestCalls { outermost: 4 }
+}
+
 test "a call's steps don't include those of the handlers that cut into it" {
   var cpu = Processor.new(1024, Config { top_level: 2 }, Logger {})
   cpu.schedule(Interrupt { step: 2, level: 1 })

@@ -63,32 +63,6 @@ test "a memory that's too small is refused" {
   expect Allocator(edit ram, two_levels) fails :memory_too_small
 }
 
-fn defer_five(allocator: Allocator, edit ram: Ram) {
-  var blocks = take_all(allocator, edit ram, 0, 100)
-  nested(allocator, edit ram, (edit inner) => {
-    for _ in 0..5 { allocator.free(edit inner, 1, blocks.remove(0)) }
-  })
-}
-
-test "a handler applies one batch of deferred frees, and ordinary code applies them all" {
-  var ram = Ram(4096)
-  allocator = Allocator(edit ram, two_levels)
-  defer_five(allocator, edit ram)
-  expect allocator.census(ram).deferred == 5
-
-  allocator.settle(edit ram, 1)
-  expect allocator.census(ram).deferred == 3
-  allocator.settle(edit ram, 0)
-  expect allocator.census(ram).deferred == 0
-}
-
-test "ordinary code isn't refused memory that is only waiting to be freed" {
-  var ram = Ram(4096)
-  allocator = Allocator(edit ram, two_levels)
-  defer_five(allocator, edit ram)
-  expect allocator.allocate(edit ram, 0, 500) is not none
-}
-
 test "a nested call takes the smallest block that's enough, and is refused when there's none" {
   var ram = Ram(4096)
   allocator = Allocator(edit ram, small_and_large)
@@ -112,6 +86,26 @@ test "a block takes at most a sixteenth more room, and no more if it's too large
   _ = allocator.allocate(edit ram, 0, size)
   (taken, least) = (whole - allocator.census(ram).free_bytes, (size + 4).round_up(8))
   expect if size <= 1532 { least <= taken <= least + least / 16 } else { taken == least }
+}
+
+const packet_stock = StockPlan { level: 1, block_size: 1536, capacity: 8 }
+
+// How far one request lowers the free bytes of a new allocator.
+fn room_for(size: Size, stocks: List<StockPlan>) -> Int {
+  var ram = Ram(32 * 1024)
+  allocator = Allocator(edit ram, Config { top_level: 2, stocks })
+  whole = allocator.census(ram).free_bytes
+  _ = allocator.allocate(edit ram, 0, size)
+  whole - allocator.census(ram).free_bytes
+}
+
+test "a request is rounded further only if a stock's blocks have room for it" {
+  sizes: List<Size> = [0, 252, 253, 1514, 1536, 1540, 1597]
+  expect sizes.map(size => room_for(size, [packet_stock])) == [16, 256, 272, 1536, 1600, 1600, 1608]
+  expect sizes.map(size => room_for(size, [])) == [16, 256, 264, 1520, 1544, 1544, 1608]
+
+  // The stock's blocks are rounded too, so they have room for more than the plan says.
+  expect room_for(1596, [packet_stock]) == 1600
 }
 
 test "stocks that can't be kept are refused" {
@@ -165,6 +159,15 @@ test "a level that's in a call doesn't lend" {
   expect stock_sizes(allocator.census(ram)) == [4, 3]
 }
 
+test "tiny requests borrow a handler's packet blocks, down to one above the minimum" {
+  (minimum, left) = each((0, 1), (3, 4), (7, 8))
+  var ram = Ram(32 * 1024)
+  plan = StockPlan { ..packet_stock, minimum: u8(minimum) }
+  allocator = Allocator(edit ram, Config { top_level: 2, stocks: [plan] })
+  _ = take_all(allocator, edit ram, 0, 8)
+  expect stock_sizes(allocator.census(ram)) == [left]
+}
+
 test "the step bounds follow from the configuration alone" {
   var ram = Ram(u32(each(4096, 1 << 20)))
   allocator = Allocator(edit ram, lenders)
@@ -187,6 +190,40 @@ test "with wiping on, the step bounds still follow from the configuration alone"
     add_share: StepBounds { nested: 12, outermost: 1164 },
     release: StepBounds { nested: 25, outermost: 1282 },
     take_back: StepBounds { nested: 15, outermost: 1197 },
+  }
+}
+
+type StockLevels = List<Level> where it.size <= 32
+
+test "the step bounds are those of the table in the README" (
+  stock_levels: StockLevels,
+  level: Level,
+  top_level: Level,
+  batch: Batch,
+  wipe: Bool,
+) {
+  (handler, top) = (max(level, 1), max(max(level, 1), top_level))
+  plans = stock_levels.map(at => StockPlan { level: at % (top + 1), block_size: 8, capacity: 1 })
+  var ram = Ram(4096)
+  allocator = Allocator(edit ram, Config { top_level: top, stocks: plans, batch, wipe })
+
+  (levels, own) = (top + 1, plans.count(plan => plan.level == handler))
+  drawing = 2 * own + 7 * (plans.size - own) + Int(wipe)
+  settling = 13 * levels + 6 * plans.size + (69 + 66 * Int(wipe)) * Int(batch)
+  ordering = 13 * levels * Int(wipe)
+  expect allocator.step_bounds(handler)
+    == StepBounds { nested: 9 + drawing, outermost: 41 + drawing + settling + ordering }
+  expect allocator.sharing_bounds(handler) == SharingBounds {
+    share: StepBounds {
+      nested: 17 + levels + drawing,
+      outermost: 49 + levels + drawing + settling + ordering,
+    },
+    add_share: StepBounds { nested: 8 + levels, outermost: 16 + levels + settling },
+    release: StepBounds {
+      nested: 20 + levels + Int(wipe),
+      outermost: 82 + levels + settling + ordering,
+    },
+    take_back: StepBounds { nested: 11 + levels, outermost: 49 + levels + settling },
   }
 }
 

@@ -164,6 +164,20 @@ test "a last release refills a stock from its packet's room" {
   expect stock_sizes(cpu.census()) == [before + 1]
 }
 
+test "a refill can leave the heap in pieces, with nothing held" {
+  plan = StockPlan { level: 1, block_size: 1536, capacity: 1 }
+  var cpu = start(Config { top_level: 2, stocks: [plan] }, 64 * 1024)
+  expect cpu.census().free_bytes == 63_112 and cpu.census().largest_free == 63_112
+
+  receive(edit cpu, 1, 30_000)
+  cut_into(edit cpu, receive(_, 1, 1536))
+  free(edit cpu, [1, 2])
+  census = cpu.census()
+  expect stock_sizes(census) == [1] and census.held.is_empty()
+  expect census.free_bytes == 63_112 and census.largest_free == 31_608
+  expect cpu.allocate(32_768) is none
+}
+
 const four_small = StockPlan { level: 1, block_size: 128, capacity: 4, minimum: 4 }
 const one_large = StockPlan { level: 2, block_size: 1536, capacity: 1, minimum: 1 }
 
@@ -199,6 +213,14 @@ test "the highest level gets the room that several frees make, and a lower one w
   (count, refilled) = each((12, [0, 1]), (11, [4, 0]))
   cut_into(edit cpu, free(_, first(count)))
   expect stock_sizes(cpu.census()) == refilled
+}
+
+test "an outermost handler refills from just what its one batch has freed" {
+  (batch, refilled, deferred) = each((8, [4, 0], 4), (12, [0, 1], 0))
+  var cpu = contest(u16(batch), false)
+  land(edit cpu, 2, 2, free(_, first(12)))
+  run_handler(edit cpu, 1, settle)
+  expect stock_sizes(cpu.census()) == refilled and cpu.census().deferred == deferred
 }
 
 test "a handler that lands anywhere in the settling doesn't give that room to a lower level" {

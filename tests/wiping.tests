@@ -1,5 +1,7 @@
 // Stories of wiping on the driver, as a user of the package would write them.
-import nestalloc { Allocator, Block, Config, Ram, Share, StockPlan, bytes_of, shared_bytes }
+import nestalloc {
+  Allocator, Block, Config, Ram, Share, SharedBlock, StockPlan, bytes_of, shared_bytes,
+}
 import nestalloc/driver { for_each_schedule }
 import ./router {
   Cpu, Job, assign, cut_into, filled, first_share, free, keep, land, release, run_handler, settle,
@@ -60,6 +62,16 @@ test "only the last release wipes a shared block" {
   expect shared_bytes(cpu.ram, third) == List.filled(1500, mark)
   cpu.release(take third)
   expect traces(cpu) == 0
+}
+
+test "a share that's dropped keeps its block from being wiped" {
+  var cpu = start(wiping)
+  first = marked_share(edit cpu, 1500)
+  address = first.address
+  _ = cpu.add_share(first)
+  cpu.release(take first)
+  cpu.settle()
+  expect traces(cpu) == 1500 and cpu.census().shared == [SharedBlock { address, shares: 1 }]
 }
 
 test "a block that's taken back keeps its bytes until it's freed" {
