@@ -1,34 +1,16 @@
 import ./backlog { Backlog }
+import ./interrupting { Interrupted }
 
 const journal = Journal { address: 4 }
 const waiting = Backlog { address: 64 }
 
-// Memory in which the journal's level frees a block before each of the chosen steps.
-type Interrupted { ram: Ram, steps: List<Int>, step: Int = 0, freed: List<Address> = [] }
+data Writer { freed: List<Address> = [] }
 
-fn Interrupted.free_one(edit self) {
-  block = 128 + 8 * u32(@freed.size)
-  journal.add_free(edit @ram, block)
-  @freed.push(block)
-}
-
-fn Interrupted.tick(edit self) {
-  for _ in 0..@steps.count(step => step == @step) { @free_one() }
-  @step += 1
-}
-
-Interrupted is Memory {
-  fn size(self) -> u32 { @ram.size() }
-
-  fn load(edit self, address: Address) -> u32 {
-    @tick()
-    @ram.load(address)
-  }
-
-  fn store(edit self, address: Address, value: u32) {
-    @tick()
-    @ram.store(address, value)
-  }
+// The journal's level frees a block.
+fn free_one(edit cut: Interrupted<Writer>) {
+  block = 128 + 8 * u32(cut.state.freed.size)
+  journal.add_free(edit cut.ram, block)
+  cut.state.freed.push(block)
 }
 
 fn collect_and_drain(edit memory: any Memory, edit applied: List<Address>) {
@@ -40,14 +22,15 @@ fn collect_and_drain(edit memory: any Memory, edit applied: List<Address>) {
 }
 
 test "each free comes out once and in order, wherever it cuts into the collecting" {
-  var cut = Interrupted { ram: Ram(256), steps: [each(0..24), each(0..24)] }
+  var cut = Interrupted(Ram(256), Writer {})
   journal.clear(edit cut.ram)
-  for _ in 0..each(0, 2) { cut.free_one() }
+  for _ in 0..each(0, 2) { free_one(edit cut) }
+  for step in [each(0..24), each(0..24)] { cut.land(step, free_one) }
 
   var applied = List<Address>()
   for _ in 0..2 { collect_and_drain(edit cut, edit applied) }
   collect_and_drain(edit cut.ram, edit applied)
-  expect applied == cut.freed
+  expect applied == cut.state.freed
 }
 
 test "frees that were collected earlier come out first" {

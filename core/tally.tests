@@ -1,13 +1,12 @@
+import ./interrupting { Interrupted }
+
 const tally = Tally { address: 8, top_level: 2 }
 
 type Move = add | release | take_back
 
-// Memory in which a handler makes a move before each of the chosen steps. If that level is already
-// running, or a higher one is, the move is left out.
-type Contested {
-  ram: Ram,
-  moves: List<(Size, Level, Move)>,
-  step: Size = 0,
+// The test's own account of the shares.
+data Holders {
+  // The level that's running.
   level: Level = 0,
   // The shares that are held, and how many of them are in the hands of calls under way.
   held: Size,
@@ -22,69 +21,53 @@ type Contested {
   most: Size = 0,
 }
 
-fn Contested.new(shares: Size, moves: [(Size, Level, Move)]) -> Contested {
-  var ram = Ram(64)
-  ram.bytes.fill(0xff)
-  tally.start(edit ram)
-  ram.store(tally.word_of(1), u32(shares - 1))
-  Contested { ram, moves: copy moves, held: shares }
+// Memory in which a handler makes a move before each of the chosen steps.
+fn contested(shares: Size, moves: [(Size, Level, Move)]) -> Interrupted<Holders> {
+  var cut = Interrupted(Ram(64), Holders { held: shares })
+  cut.ram.bytes.fill(0xff)
+  tally.start(edit cut.ram)
+  cut.ram.store(tally.word_of(1), u32(shares - 1))
+  for (step, level, move) in moves { cut.land(step, cut_in(_, level, move)) }
+  cut
 }
 
-fn Contested.play(edit self, level: Level, move: Move) {
-  if @held == @in_use or @is_stopped { return }
-  interrupted = replace(edit @level, level)
-  if move == :release { @held -= 1 } else { @in_use += 1 }
+// If that level is already running, or a higher one is, the move is left out.
+fn cut_in(edit cut: Interrupted<Holders>, level: Level, move: Move) {
+  if level > cut.state.level { play(edit cut, level, move) }
+}
+
+fn play(edit cut: Interrupted<Holders>, level: Level, move: Move) {
+  if cut.state.held == cut.state.in_use or cut.state.is_stopped { return }
+  interrupted = replace(edit cut.state.level, level)
+  if move == :release { cut.state.held -= 1 } else { cut.state.in_use += 1 }
   match move {
     :add => {
-      @adding += 1
-      @most = max(@most, @held + @adding + @releasing)
-      if tally.add(edit self, level) { @held += 1 } else { @is_stopped = true }
-      @adding -= 1
+      cut.state.adding += 1
+      cut.state.most = max(cut.state.most, cut.state.held + cut.state.adding + cut.state.releasing)
+      if tally.add(edit cut, level) { cut.state.held += 1 } else { cut.state.is_stopped = true }
+      cut.state.adding -= 1
     }
     :release => {
-      @releasing += 1
-      if tally.release(edit self, level) { @end() }
-      @releasing -= 1
+      cut.state.releasing += 1
+      if tally.release(edit cut, level) { cut.state.end() }
+      cut.state.releasing -= 1
     }
-    :take_back => if tally.is_only_share(edit self, level) {
-      @held -= 1
-      @end()
+    :take_back => if tally.is_only_share(edit cut, level) {
+      cut.state.held -= 1
+      cut.state.end()
     }
   }
 
-  if move != :release { @in_use -= 1 }
-  @level = interrupted
+  if move != :release { cut.state.in_use -= 1 }
+  cut.state.level = interrupted
 }
 
-fn Contested.end(edit self) {
+fn Holders.end(edit self) {
   if @held > 0 {
     panic("a call was told that it had the last share, while another was held")
   }
 
   @endings += 1
-}
-
-fn Contested.tick(edit self) {
-  while @moves.first() is some((step, level, move)) and step <= @step {
-    _ = @moves.remove(0)
-    if level > @level { @play(level, move) }
-  }
-
-  @step += 1
-}
-
-Contested is Memory {
-  fn size(self) -> u32 { @ram.size() }
-
-  fn load(edit self, address: Address) -> u32 {
-    @tick()
-    @ram.load(address)
-  }
-
-  fn store(edit self, address: Address, value: u32) {
-    @tick()
-    @ram.store(address, value)
-  }
 }
 
 test "one call gets the last share, once no other is held, wherever two handlers cut in" {
@@ -93,23 +76,24 @@ test "one call gets the last share, once no other is held, wherever two handlers
   (second_level, second_move) = (each(1, 2), each(Move.all))
   for first in 0..9 {
     for second in first..18 {
-      var memory =
-        Contested(shares, [(first, first_level, first_move), (second, second_level, second_move)])
-      memory.play(0, own_move)
-      expect memory.endings == Int(memory.held == 0)
-      expect memory.held == 0 or tally.shares(memory.ram) == memory.held
+      var cut =
+        contested(shares, [(first, first_level, first_move), (second, second_level, second_move)])
+      play(edit cut, 0, own_move)
+      Holders { endings, held, .. } = cut.state
+      expect endings == Int(held == 0)
+      expect held == 0 or tally.shares(cut.ram) == held
     }
   }
 }
 
 test "a share is the only one when the others have been released, at any levels" {
-  var memory = Contested(3, [])
+  var cut = contested(3, [])
   for _ in 0..2 {
-    expect not tally.is_only_share(edit memory.ram, each(0..=2))
-    expect not tally.release(edit memory.ram, each(0..=2))
+    expect not tally.is_only_share(edit cut.ram, each(0..=2))
+    expect not tally.release(edit cut.ram, each(0..=2))
   }
 
-  expect tally.is_only_share(edit memory.ram, each(0..=2))
+  expect tally.is_only_share(edit cut.ram, each(0..=2))
 }
 
 test "the sum is right when one level has added, and another released, over 2^32 shares" {
@@ -129,10 +113,11 @@ test "an addition is refused only past the limit, and always, wherever two handl
   (second_level, second_move) = (each(1, 2), each(Move.all))
   for first in 0..10 {
     for second in first..20 {
-      var memory =
-        Contested(shares, [(first, first_level, first_move), (second, second_level, second_move)])
-      memory.play(0, :add)
-      expect if memory.is_stopped { memory.most > max_shares } else { memory.held <= max_shares }
+      var cut =
+        contested(shares, [(first, first_level, first_move), (second, second_level, second_move)])
+      play(edit cut, 0, :add)
+      Holders { is_stopped, most, held, .. } = cut.state
+      expect if is_stopped { most > max_shares } else { held <= max_shares }
     }
   }
 }
