@@ -1,5 +1,9 @@
 // Firmware that makes scripted calls, and panics at the first step that breaks one of the rules. It
-// uses only what a user of the package can, and keeps its own account of who holds what.
+// keeps its own account of who holds what, and calls only what a user of the package can. But to
+// judge a single step it has to know where some words are, and rig/layout.stet lists those.
+
+part rig/layout
+
 import nestalloc {
   Address, Allocator, Area, Block, Census, Config, Level, Ram, Share, SharedBlock, StepBounds,
   StockCount, StockPlan, bookkeeping_size, bytes_of, is_in_use,
@@ -108,8 +112,14 @@ pub fn run(scenario: Scenario, schedule: [Interrupt]) -> Size {
     perform(edit cpu, action)
     census = census_checked(cpu)
     verify(census.deferred == 0, "ordinary code left a free unsettled")
-    verify(not could_refill(census), "ordinary code left a stock that the heap has room for")
-    verify(not would_refill(cpu, census), "ordinary code left a stock that the heap would fill")
+    verify(
+      not census_shows_room_to_refill(census),
+      "ordinary code left a stock that the heap has room for",
+    )
+    verify(
+      not trial_finds_room_to_refill(cpu, census),
+      "ordinary code left a stock that the heap would fill",
+    )
     verify(not cpu.firmware.has_traces(), "ordinary code left the bytes of a freed block")
     cpu.firmware.enrolled = cpu.firmware.accounts.filter_map(account => account.bookkeeping)
   }
@@ -138,13 +148,13 @@ Rig is Firmware {
     area = cpu.allocator.area_of(step.address())
     cpu.firmware.check_step(step, area)
     if step is :store(address, _) and cpu.firmware.written.swap_remove(address) {
-      cpu.firmware.calls[cpu.firmware.calls.size - 1].wiped += 1
+      cpu.firmware.running().wiped += 1
       cpu.firmware.check_order(address)
     }
 
     if area == :journal(cpu.level) and step is :store(_, entry) { cpu.firmware.note_entry(entry) }
     if area is :stock(_) and step is :load(address) {
-      edit call = cpu.firmware.calls[cpu.firmware.calls.size - 1]
+      edit call = cpu.firmware.running()
       if call.sharing == :share { call.bookkeeping = cpu.ram.word(address) }
     }
 
@@ -263,6 +273,9 @@ fn close_account(edit cpu: Processor<Rig>, address: Address, take block: Block) 
   hold(edit cpu, take block)
 }
 
+// The call that's taking steps, which has cut into all the others.
+fn Rig.running(self) -> edit OpenCall { @calls[@calls.size - 1] }
+
 fn begin_call(
   edit cpu: Processor<Rig>,
   freeing: Address?,
@@ -281,7 +294,7 @@ fn begin_call(
     freeing,
     sharing,
     bookkeeping,
-    found: cpu.ram.word(0),
+    found: activity_in(cpu.ram),
     began_at: cpu.steps,
     before,
   })
@@ -289,7 +302,7 @@ fn begin_call(
 
 fn end_call(edit cpu: Processor<Rig>) -> OpenCall {
   call = cpu.firmware.calls.pop() else panic("a call was begun")
-  verify(cpu.ram.word(0) == call.found, "a call returned without leaving")
+  verify(activity_in(cpu.ram) == call.found, "a call returned without leaving")
   for edit block in cpu.firmware.unwiped {
     if block.level == call.level and block.returned_at is none { block.returned_at = cpu.steps }
   }
@@ -319,11 +332,11 @@ fn bounds_of(cpu: Processor<Rig>, call: OpenCall) -> StepBounds {
 fn check_batch(cpu: Processor<Rig>, call: OpenCall, before: Census) {
   (after, batch) = (cpu.census(), cpu.firmware.batch)
   if cpu.firmware.wipe {
-    // Its own free is deferred too. A slice that doesn't finish a block has at least 63 words.
+    // Its own free is deferred too.
     own = call.freeing is some(address) and not after.shared.any(each => each.address == address)
     applied = before.deferred + Int(own) - after.deferred
     verify(
-      applied <= batch and (after.deferred == 0 or applied + call.wiped / 63 >= batch),
+      applied <= batch and (after.deferred == 0 or applied + call.wiped / words_in_slice >= batch),
       "a handler didn't wipe a batch",
     )
   } else {
@@ -333,17 +346,22 @@ fn check_batch(cpu: Processor<Rig>, call: OpenCall, before: Census) {
     )
   }
 
-  verify(call.refilled == batch or not could_refill(after), "a handler didn't refill a batch")
-}
-
-fn could_refill(census: Census) -> Bool {
-  census.stocks.any(
-    count => count.blocks < count.plan.capacity and has_room(census, count.plan.block_size)
+  verify(
+    call.refilled == batch or not census_shows_room_to_refill(after),
+    "a handler didn't refill a batch",
   )
 }
 
-// Asks the heap itself, in a copy of the memory, so that there's no margin to hide in.
-fn would_refill(cpu: Processor<Rig>, census: Census) -> Bool {
+// Whether some stock is short, though the census shows room for one of its blocks.
+fn census_shows_room_to_refill(census: Census) -> Bool {
+  census.stocks.any(
+    count => count.blocks < count.plan.capacity and census_shows_room(census, count.plan.block_size)
+  )
+}
+
+// Whether some stock is short, though the heap gives a block of its size in a copy of the memory.
+// That's slower than going by the census, but leaves no margin to hide in.
+fn trial_finds_room_to_refill(cpu: Processor<Rig>, census: Census) -> Bool {
   census.stocks.any(count => {
     if count.blocks == count.plan.capacity { return false }
     var trial = copy cpu.ram
@@ -352,17 +370,21 @@ fn would_refill(cpu: Processor<Rig>, census: Census) -> Bool {
   })
 }
 
-// A block has a header of 4 bytes. A large one may need the margin that NOTES.md gives, but if a
-// stock could hold it, a hole is enough when it's as large as such a block leaves.
-fn has_room(census: Census, size: Size) -> Bool {
-  if census.largest_free < size + 4 { return false }
-  if size + 4 <= 256 or census.largest_free >= size + size / 16 + 16 { return true }
+// Whether the largest hole is so large that the heap has to serve a request. A large one may need
+// a sixteenth and 16 bytes to spare, but if a stock could hold it, the hole that it leaves is
+// enough.
+fn census_shows_room(census: Census, size: Size) -> Bool {
+  if census.largest_free < size + header_size { return false }
+  if size + header_size <= exact_room or census.largest_free >= size + size / 16 + 16 {
+    return true
+  }
+
   plans = census.stocks.map(count => count.plan)
-  plans.any(plan => plan.block_size >= size) and census.largest_free >= room_taken(plans, size)
+  plans.any(plan => plan.block_size >= size) and census.largest_free >= measure_block(plans, size)
 }
 
 // How much of the heap a block takes, as measured in a new allocator with those sizes of stock.
-fn room_taken(plans: [StockPlan], size: Size) -> Int {
+fn measure_block(plans: [StockPlan], size: Size) -> Int {
   stocks = plans.map(plan => StockPlan { level: 0, block_size: plan.block_size, capacity: 0 })
   var ram = Ram(u32(2 * size + 2048))
   allocator = Allocator(edit ram, Config { top_level: 0, stocks }) catch _ { panic("it has room") }
@@ -380,7 +402,7 @@ fn hold(edit cpu: Processor<Rig>, take block: Block) {
 
 // Checks a new block, and counts its words as written from now on.
 fn Rig.check_clean(edit self, block: Block) {
-  for word in block.address..block.address + block.size by 4 {
+  for word in block.address..block.address + block.size by word_size {
     verify(not @written.has(word), "a block was handed out with an earlier holder's bytes")
     @written.add(word)
   }
@@ -391,7 +413,7 @@ fn Rig.check_clean(edit self, block: Block) {
 fn Rig.check_order(edit self, address: Address) {
   // In a long call, the address that it freed may by now be in the middle of another block.
   index = @unwiped.find_where(block => block.start <= address < block.end) else {
-    if address == @calls[@calls.size - 1].freeing { @note_unwiped(address + 8) }
+    if address == @running().freeing { @note_unwiped(first_word_to_wipe(address)) }
     return
   }
 
@@ -411,18 +433,18 @@ fn Rig.check_order(edit self, address: Address) {
 // The next block's header ends the run of written words.
 fn Rig.note_unwiped(edit self, start: Address) {
   var end = start
-  while @written.has(end) { end += 4 }
+  while @written.has(end) { end += word_size }
   if end == start { return }
 
-  OpenCall { level, found, began_at, .. } = @calls[@calls.size - 1]
-  outermost_from: Size? = if found == 0 { began_at } else { none }
-  @unwiped.push(Unwiped { start, end, left: (end - start) / 4, level, outermost_from })
+  OpenCall { level, found, began_at, .. } = @running()
+  outermost_from: Size? = if found == no_activity { began_at } else { none }
+  @unwiped.push(Unwiped { start, end, left: (end - start) / word_size, level, outermost_from })
 }
 
 // Whether a holder's word is left anywhere but in the blocks that are held or shared.
 fn Rig.has_traces(self) -> Bool {
   sizes = @held.map(block => block.size) + @accounts.map(account => account.size)
-  @written.size > sizes.sum(size => Int(size).ceil_div(4))
+  @written.size > sizes.sum(size => Int(size).ceil_div(word_size))
 }
 
 // Whether any of these bytes are in a block that's held, whole or by a share.
@@ -450,8 +472,8 @@ fn overlaps(address: Address, size: u32, block: Address, block_size: u32) -> Boo
 }
 
 fn Rig.note_entry(edit self, stored: u32) {
-  OpenCall { level, freeing, bookkeeping, .. } = @calls[@calls.size - 1]
-  if stored == freeing or bookkeeping.map(start => start + 4) == stored {
+  OpenCall { level, freeing, bookkeeping, .. } = @running()
+  if stored == freeing or bookkeeping.map(journal_entry_for) == stored {
     @newest_entries[level] = stored
   }
 }
@@ -459,29 +481,32 @@ fn Rig.note_entry(edit self, stored: u32) {
 // Whether the running call may touch this word without owning the heap. Adding to the roster writes
 // in the bookkeeping that was added before.
 fn Rig.is_own_word(self, address: Address) -> Bool {
-  call = @calls[@calls.size - 1]
+  call = @running()
   may_defer = call.freeing is not none or call.sharing == :take_back
-  address == call.freeing
+  call.freeing.map(link_word) == address
     or (may_defer and address == @newest_entries[call.level])
-    or (@wipe and call.freeing is some(block) and address == block + 4)
-    or (call.bookkeeping is some(start) and overlaps(address, 4, start, @bookkeeping_size))
+    or (@wipe and call.freeing is some(block) and address == count_word(block))
+    or (call.bookkeeping is some(start) and overlaps(address, word_size, start, @bookkeeping_size))
     or (call.sharing == :share
-      and @enrolled.any(start => overlaps(address, 4, start, @bookkeeping_size)))
+      and @enrolled.any(start => overlaps(address, word_size, start, @bookkeeping_size)))
 }
 
 fn Rig.check_step(edit self, step: Step, area: Area) {
-  verify(area != :heap or not @is_held(step.address(), 4), "the allocator touched a held block")
+  verify(
+    area != :heap or not @is_held(step.address(), word_size),
+    "the allocator touched a held block",
+  )
 
   is_own_word = area == :heap and @is_own_word(step.address())
-  edit call = @calls[@calls.size - 1]
+  edit call = @running()
   call.steps += 1
   call.last_area = area
   call.has_begun = call.has_begun or area != :activity or step is :store(_, _)
 
   // The outermost call gives up the heap while it looks for work, and may be passed over then. If
   // it finds some, it starts afresh by clearing the unsettled word.
-  is_looking = area == :unsettled and step is :load(_)
-  starts_batch = area == :unsettled and step is :store(_, 0)
+  is_looking = is_look_for_work(step, area)
+  starts_batch = is_start_of_batch(step, area)
   if starts_batch { call.is_passed_over = false }
   verify(
     area == :activity or is_looking or not call.is_passed_over,
@@ -525,11 +550,14 @@ fn Rig.check_stocks(edit self, level: Level, before: [StockCount], after: [Stock
 // asked.
 fn check_refusal(cpu: Processor<Rig>, call: OpenCall, size: Size) {
   if call.before is some(before) and not call.is_interrupted {
-    verify(not has_room(before, size), "an outermost handler was refused what the heap had")
+    verify(
+      not census_shows_room(before, size),
+      "an outermost handler was refused what the heap had",
+    )
   }
 
   if call.level == 0 and not call.is_interrupted {
-    verify(not has_room(cpu.census(), size), "ordinary code was refused what the heap had")
+    verify(not census_shows_room(cpu.census(), size), "ordinary code was refused what the heap had")
   }
 
   if call.saw_refill { return }
@@ -551,7 +579,7 @@ fn check_refusal(cpu: Processor<Rig>, call: OpenCall, size: Size) {
 fn OpenCall.may_stop_loan(self, lender: Level) -> Bool {
   (@level == lender and @has_begun)
     or (@last_area is :stock(plan) and plan.level == lender)
-    or (@last_area == :activity and @steps > 2)
+    or (@last_area == :activity and @steps > entering_steps)
 }
 
 // A free that was lost would leave a block that nobody holds, and the census itself panics at one
