@@ -23,35 +23,54 @@ pub data Scenario {
   scripts: List<List<Action>>,
 }
 
+// A call that's under way.
+data OpenCall {
+  level: Level,
+  request: Request,
+  outset: Outset,
+  steps: Size = 0,
+  is_interrupted: Bool = false,
+  nesting: Nesting = Nesting {},
+  work: Work = Work {},
+}
+
+// What a call was given. A plain `allocate` or `settle` has none of these.
+data Request {
+  freeing: Address? = none,
+  sharing: SharingCall? = none,
+  // For `share`, which has none yet, this is the last word that it read from a stock.
+  bookkeeping: Address? = none,
+}
+
+// How things stood when a call began.
+data Outset {
+  activity: u32,
+  // How many steps had been taken, at all levels.
+  step: Size,
+  // This is taken only for a handler that's the outermost call.
+  census: Census?,
+}
+
 // The rig doesn't take the allocator's word for whether a call is under way. It notes each call
 // that a handler passes over, by using the heap or that level's stock. That was a fault if the call
 // then goes on with what it was doing.
-data OpenCall {
-  level: Level,
-  freeing: Address?,
-  sharing: SharingCall?,
-  // The bookkeeping that it was given, or for `share` the last word that it read from a stock.
-  bookkeeping: Address?,
-  // The activity word as the call began, which it has to put back.
-  found: u32,
-  // How many steps had been taken, at all levels, when it began.
-  began_at: Size,
-  // The census as a handler's call began, if one could be taken.
-  before: Census?,
-  is_interrupted: Bool = false,
-  steps: Size = 0,
-  // Whether it has done anything but read the activity word.
+data Nesting {
+  // Whether the call has done anything but read the activity word.
   has_begun: Bool = false,
   // Whether it has done something that only the outermost call may.
   is_owner: Bool = false,
   is_passed_over: Bool = false,
-  // Whether a stock has gained a block since it began.
+  last_area: Area = :activity,
+}
+
+// What has been done during a call.
+data Work {
+  // Whether any call has put a block in a stock.
   saw_refill: Bool = false,
-  // How many blocks it has put in stocks itself.
+  // How many blocks this one has put in stocks.
   refilled: Size = 0,
   // How many words of earlier holders it has written over.
   wiped: Size = 0,
-  last_area: Area = :activity,
 }
 
 // A share counts from when it's returned until its release begins. The block that `share` is
@@ -110,28 +129,16 @@ pub fn run(scenario: Scenario, schedule: [Interrupt]) -> Size {
 
   for action in scenario.scripts[0] {
     perform(edit cpu, action)
-    census = census_checked(cpu)
-    verify(census.deferred == 0, "ordinary code left a free unsettled")
-    verify(
-      not census_shows_room_to_refill(census),
-      "ordinary code left a stock that the heap has room for",
-    )
-    verify(
-      not trial_finds_room_to_refill(cpu, census),
-      "ordinary code left a stock that the heap would fill",
-    )
-    verify(not cpu.firmware.has_traces(), "ordinary code left the bytes of a freed block")
-    cpu.firmware.enrolled = cpu.firmware.accounts.filter_map(account => account.bookkeeping)
+    check_settled(cpu, checked_census(cpu))
+    cpu.firmware.check_no_traces()
+    cpu.firmware.forget_freed_bookkeeping()
   }
 
   steps = cpu.steps - start
   cpu.firmware.scripts = scenario.scripts.map(_ => List<Action>())
   while cpu.firmware.shares.size > 0 { perform(edit cpu, :sharing(:release, 0)) }
   while cpu.firmware.held.size > 0 { perform(edit cpu, :free(0)) }
-  for count in census_checked(cpu).stocks {
-    verify(count.blocks == count.plan.capacity, "a stock wasn't refilled")
-  }
-
+  check_stocks_full(checked_census(cpu))
   steps
 }
 
@@ -141,33 +148,20 @@ Rig is Firmware {
   }
 
   fn watch(edit cpu: Processor<Rig>, step: Step) {
-    if cpu.firmware.stock_change.take() is some((level, before)) {
-      cpu.firmware.check_stocks(level, before, cpu.allocator.stock_counts(cpu.ram))
-    }
-
     area = cpu.allocator.area_of(step.address())
-    cpu.firmware.check_step(step, area)
-    if step is :store(address, _) and cpu.firmware.written.swap_remove(address) {
-      cpu.firmware.running().wiped += 1
-      cpu.firmware.check_order(address)
-    }
-
-    if area == :journal(cpu.level) and step is :store(_, entry) { cpu.firmware.note_entry(entry) }
-    if area is :stock(_) and step is :load(address) {
-      edit call = cpu.firmware.running()
-      if call.sharing == :share { call.bookkeeping = cpu.ram.word(address) }
-    }
-
-    if area is :stock(_) and step is :store(_, _) {
-      cpu.firmware.stock_change = (cpu.level, cpu.allocator.stock_counts(cpu.ram))
-    }
+    watch_stocks(edit cpu, step, area)
+    cpu.firmware.running().steps += 1
+    cpu.firmware.check_not_held(step, area)
+    cpu.firmware.check_nesting(step, area)
+    cpu.firmware.watch_wipes(step)
+    watch_own_words(edit cpu, step, area)
   }
 }
 
 fn perform(edit cpu: Processor<Rig>, action: Action) {
   match action {
     :allocate(size) => {
-      begin_call(edit cpu, none)
+      begin_call(edit cpu)
       found = cpu.allocate(size)
       call = end_call(edit cpu)
       block = take found else return check_refusal(cpu, call, size)
@@ -176,12 +170,12 @@ fn perform(edit cpu: Processor<Rig>, action: Action) {
     }
     :free(pick) => if cpu.firmware.held.size > 0 {
       block = cpu.firmware.held.remove(Int(pick) % cpu.firmware.held.size)
-      begin_call(edit cpu, block.address)
+      begin_call(edit cpu, Request { freeing: block.address })
       cpu.free(take block)
       _ = end_call(edit cpu)
     }
     :settle => {
-      begin_call(edit cpu, none)
+      begin_call(edit cpu)
       cpu.settle()
       _ = end_call(edit cpu)
     }
@@ -197,7 +191,7 @@ fn share_block(edit cpu: Processor<Rig>, pick: u8) {
   block = cpu.firmware.held.remove(Int(pick) % cpu.firmware.held.size)
   (address, size) = (block.address, block.size)
   cpu.firmware.accounts.push(Account { address, size })
-  begin_call(edit cpu, none, :share)
+  begin_call(edit cpu, Request { sharing: :share })
   outcome = cpu.share(take block)
   call = end_call(edit cpu)
   match take outcome {
@@ -217,7 +211,7 @@ fn share_block(edit cpu: Processor<Rig>, pick: u8) {
 
 fn add_share(edit cpu: Processor<Rig>, pick: u8) {
   share = cpu.firmware.pick_share(pick) else return
-  begin_call(edit cpu, none, :add_share, share.bookkeeping)
+  begin_call(edit cpu, Request { sharing: :add_share, bookkeeping: share.bookkeeping })
   added = cpu.add_share(share)
   _ = end_call(edit cpu)
   cpu.firmware.account(share.address).shares += 1
@@ -229,7 +223,8 @@ fn release(edit cpu: Processor<Rig>, pick: u8) {
   share = cpu.firmware.pick_share(pick) else return
   cpu.firmware.account(share.address).shares -= 1
   cpu.firmware.accounts.retain(account => account.shares > 0)
-  begin_call(edit cpu, share.address, :release, share.bookkeeping)
+  request = Request { freeing: share.address, sharing: :release, bookkeeping: share.bookkeeping }
+  begin_call(edit cpu, request)
   cpu.release(take share)
   _ = end_call(edit cpu)
 }
@@ -237,10 +232,8 @@ fn release(edit cpu: Processor<Rig>, pick: u8) {
 fn take_back(edit cpu: Processor<Rig>, pick: u8) {
   share = cpu.firmware.pick_share(pick) else return
   address = share.address
-  was_alone = cpu.firmware.account(address).shares == 1
-    and not cpu.firmware.calls.any(lower => lower.sharing == :release and lower.freeing == address)
-
-  begin_call(edit cpu, none, :take_back, share.bookkeeping)
+  was_alone = cpu.firmware.is_alone(address)
+  begin_call(edit cpu, Request { sharing: :take_back, bookkeeping: share.bookkeeping })
   outcome = cpu.take_back(take share)
   _ = end_call(edit cpu)
   match take outcome {
@@ -250,6 +243,14 @@ fn take_back(edit cpu: Processor<Rig>, pick: u8) {
       cpu.firmware.keep(take kept)
     }
   }
+}
+
+// Whether a block has just one share, and the releases of all the others have returned.
+fn Rig.is_alone(self, address: Address) -> Bool {
+  @account(address).shares == 1
+    and not @calls.any(
+      lower => lower.request.sharing == :release and lower.request.freeing == address
+    )
 }
 
 fn Rig.account(self, address: Address) -> edit Account {
@@ -276,49 +277,46 @@ fn close_account(edit cpu: Processor<Rig>, address: Address, take block: Block) 
 // The call that's taking steps, which has cut into all the others.
 fn Rig.running(self) -> edit OpenCall { @calls[@calls.size - 1] }
 
-fn begin_call(
-  edit cpu: Processor<Rig>,
-  freeing: Address?,
-  sharing: SharingCall? = none,
-  bookkeeping: Address? = none,
-) {
+fn begin_call(edit cpu: Processor<Rig>, request: Request = Request {}) {
   for edit lower in cpu.firmware.calls { lower.is_interrupted = true }
-  is_quiet = not is_in_use(cpu.ram)
-  verify(
-    is_quiet or cpu.firmware.calls.any(lower => lower.has_begun),
-    "the heap was never given up",
-  )
-  before: Census? = if cpu.level > 0 and is_quiet { cpu.census() } else { none }
-  cpu.firmware.calls.push(OpenCall {
-    level: cpu.level,
-    freeing,
-    sharing,
-    bookkeeping,
-    found: activity_in(cpu.ram),
-    began_at: cpu.steps,
-    before,
-  })
+  check_heap_is_given_up(cpu)
+  census: Census? = if cpu.level > 0 and not is_in_use(cpu.ram) { cpu.census() } else { none }
+  outset = Outset { activity: activity_in(cpu.ram), step: cpu.steps, census }
+  cpu.firmware.calls.push(OpenCall { level: cpu.level, request, outset })
 }
 
 fn end_call(edit cpu: Processor<Rig>) -> OpenCall {
   call = cpu.firmware.calls.pop() else panic("a call was begun")
-  verify(activity_in(cpu.ram) == call.found, "a call returned without leaving")
-  for edit block in cpu.firmware.unwiped {
-    if block.level == call.level and block.returned_at is none { block.returned_at = cpu.steps }
+  check_has_left(cpu, call)
+  cpu.firmware.note_return(call.level, cpu.steps)
+  if call.level > 0 { check_steps(cpu, call) }
+  if call.outset.census is some(before) and not call.is_interrupted {
+    check_batch(cpu, call, before)
   }
 
-  if call.level > 0 {
-    bounds = bounds_of(cpu, call)
-    bound = if call.is_owner { bounds.outermost } else { bounds.nested }
-    verify(call.steps <= bound, "a handler took too many steps")
-  }
-
-  if call.before is some(before) and not call.is_interrupted { check_batch(cpu, call, before) }
   call
 }
 
+// A new call is nested only if it really has cut into another.
+fn check_heap_is_given_up(cpu: Processor<Rig>) {
+  verify(
+    not is_in_use(cpu.ram) or cpu.firmware.calls.any(lower => lower.nesting.has_begun),
+    "the heap was never given up",
+  )
+}
+
+fn check_has_left(cpu: Processor<Rig>, call: OpenCall) {
+  verify(activity_in(cpu.ram) == call.outset.activity, "a call returned without leaving")
+}
+
+fn check_steps(cpu: Processor<Rig>, call: OpenCall) {
+  bounds = bounds_of(cpu, call)
+  bound = if call.nesting.is_owner { bounds.outermost } else { bounds.nested }
+  verify(call.steps <= bound, "a handler took too many steps")
+}
+
 fn bounds_of(cpu: Processor<Rig>, call: OpenCall) -> StepBounds {
-  kind = call.sharing else return cpu.allocator.step_bounds(call.level)
+  kind = call.request.sharing else return cpu.allocator.step_bounds(call.level)
   bounds = cpu.allocator.sharing_bounds(call.level)
   match kind {
     :share => bounds.share
@@ -328,15 +326,37 @@ fn bounds_of(cpu: Processor<Rig>, call: OpenCall) -> StepBounds {
   }
 }
 
+// A call by ordinary code leaves nothing that could be done.
+fn check_settled(cpu: Processor<Rig>, census: Census) {
+  verify(census.deferred == 0, "ordinary code left a free unsettled")
+  verify(
+    not census_shows_room_to_refill(census),
+    "ordinary code left a stock that the heap has room for",
+  )
+  verify(
+    not trial_finds_room_to_refill(cpu, census),
+    "ordinary code left a stock that the heap would fill",
+  )
+}
+
+// This holds once every block has been given back.
+fn check_stocks_full(census: Census) {
+  for count in census.stocks {
+    verify(count.blocks == count.plan.capacity, "a stock wasn't refilled")
+  }
+}
+
 // An outermost handler does a whole batch of the work that's waiting, whichever level it's for.
 fn check_batch(cpu: Processor<Rig>, call: OpenCall, before: Census) {
   (after, batch) = (cpu.census(), cpu.firmware.batch)
   if cpu.firmware.wipe {
     // Its own free is deferred too.
-    own = call.freeing is some(address) and not after.shared.any(each => each.address == address)
+    own = call.request.freeing is some(address)
+      and not after.shared.any(each => each.address == address)
     applied = before.deferred + Int(own) - after.deferred
     verify(
-      applied <= batch and (after.deferred == 0 or applied + call.wiped / words_in_slice >= batch),
+      applied <= batch
+        and (after.deferred == 0 or applied + call.work.wiped / words_in_slice >= batch),
       "a handler didn't wipe a batch",
     )
   } else {
@@ -347,7 +367,7 @@ fn check_batch(cpu: Processor<Rig>, call: OpenCall, before: Census) {
   }
 
   verify(
-    call.refilled == batch or not census_shows_room_to_refill(after),
+    call.work.refilled == batch or not census_shows_room_to_refill(after),
     "a handler didn't refill a batch",
   )
 }
@@ -408,12 +428,19 @@ fn Rig.check_clean(edit self, block: Block) {
   }
 }
 
+fn Rig.watch_wipes(edit self, step: Step) {
+  if step is :store(address, _) and @written.swap_remove(address) {
+    @running().work.wiped += 1
+    @check_order(address)
+  }
+}
+
 // Follows a store over a holder's word. Giving a block back takes its first two, and the others
 // mustn't be wiped while a block that's due earlier has any left.
 fn Rig.check_order(edit self, address: Address) {
   // In a long call, the address that it freed may by now be in the middle of another block.
   index = @unwiped.find_where(block => block.start <= address < block.end) else {
-    if address == @running().freeing { @note_unwiped(first_word_to_wipe(address)) }
+    if address == @running().request.freeing { @note_unwiped(first_word_to_wipe(address)) }
     return
   }
 
@@ -436,15 +463,23 @@ fn Rig.note_unwiped(edit self, start: Address) {
   while @written.has(end) { end += word_size }
   if end == start { return }
 
-  OpenCall { level, found, began_at, .. } = @running()
-  outermost_from: Size? = if found == no_activity { began_at } else { none }
+  OpenCall { level, outset, .. } = @running()
+  outermost_from: Size? = if outset.activity == no_activity { outset.step } else { none }
   @unwiped.push(Unwiped { start, end, left: (end - start) / word_size, level, outermost_from })
 }
 
-// Whether a holder's word is left anywhere but in the blocks that are held or shared.
-fn Rig.has_traces(self) -> Bool {
+// A call at `level` has returned, and with it the free of any block that it gave back.
+fn Rig.note_return(edit self, level: Level, step: Size) {
+  for edit block in @unwiped {
+    if block.level == level and block.returned_at is none { block.returned_at = step }
+  }
+}
+
+// After a call by ordinary code, a holder's words are only in the blocks that are held or shared.
+fn Rig.check_no_traces(self) {
   sizes = @held.map(block => block.size) + @accounts.map(account => account.size)
-  @written.size > sizes.sum(size => Int(size).ceil_div(word_size))
+  held_words = sizes.sum(size => Int(size).ceil_div(word_size))
+  verify(@written.size <= held_words, "ordinary code left the bytes of a freed block")
 }
 
 // Whether any of these bytes are in a block that's held, whole or by a share.
@@ -464,68 +499,97 @@ fn Rig.is_taken(self, address: Address, size: u32) -> Bool {
 // A call that takes a block back frees the bookkeeping before it returns.
 fn Rig.may_be_taken_back(self, account: Account) -> Bool {
   account.shares == 1
-    and @calls.any(call => call.sharing == :take_back and call.bookkeeping == account.bookkeeping)
+    and @calls.any(
+      call => call.request.sharing == :take_back and call.request.bookkeeping == account.bookkeeping
+    )
 }
 
 fn overlaps(address: Address, size: u32, block: Address, block_size: u32) -> Bool {
   address < Int(block) + max(block_size, 1) and block < address + size
 }
 
-fn Rig.note_entry(edit self, stored: u32) {
-  OpenCall { level, freeing, bookkeeping, .. } = @running()
-  if stored == freeing or bookkeeping.map(journal_entry_for) == stored {
-    @newest_entries[level] = stored
+// Keeps up what `is_own_word` goes by.
+fn watch_own_words(edit cpu: Processor<Rig>, step: Step, area: Area) {
+  if area == :journal(cpu.level) and step is :store(_, entry) {
+    Request { freeing, bookkeeping, .. } = cpu.firmware.running().request
+    if entry == freeing or bookkeeping.map(journal_entry_for) == entry {
+      cpu.firmware.newest_entries[cpu.level] = entry
+    }
   }
+
+  if area is :stock(_) and step is :load(address) {
+    edit request = cpu.firmware.running().request
+    if request.sharing == :share { request.bookkeeping = cpu.ram.word(address) }
+  }
+}
+
+// Once ordinary code has settled, the roster has only the bookkeeping that's in use.
+fn Rig.forget_freed_bookkeeping(edit self) {
+  @enrolled = @accounts.filter_map(account => account.bookkeeping)
 }
 
 // Whether the running call may touch this word without owning the heap. Adding to the roster writes
 // in the bookkeeping that was added before.
 fn Rig.is_own_word(self, address: Address) -> Bool {
-  call = @running()
-  may_defer = call.freeing is not none or call.sharing == :take_back
-  call.freeing.map(link_word) == address
-    or (may_defer and address == @newest_entries[call.level])
-    or (@wipe and call.freeing is some(block) and address == count_word(block))
-    or (call.bookkeeping is some(start) and overlaps(address, word_size, start, @bookkeeping_size))
-    or (call.sharing == :share
+  OpenCall { level, request, .. } = @running()
+  may_defer = request.freeing is not none or request.sharing == :take_back
+  request.freeing.map(link_word) == address
+    or (may_defer and address == @newest_entries[level])
+    or (@wipe and request.freeing.map(count_word) == address)
+    or (request.bookkeeping is some(start)
+      and overlaps(address, word_size, start, @bookkeeping_size))
+    or (request.sharing == :share
       and @enrolled.any(start => overlaps(address, word_size, start, @bookkeeping_size)))
 }
 
-fn Rig.check_step(edit self, step: Step, area: Area) {
-  verify(
-    area != :heap or not @is_held(step.address(), word_size),
-    "the allocator touched a held block",
-  )
+fn Rig.check_not_held(self, step: Step, area: Area) {
+  is_touched = area == :heap and @is_held(step.address(), word_size)
+  verify(not is_touched, "the allocator touched a held block")
+}
 
-  is_own_word = area == :heap and @is_own_word(step.address())
-  edit call = @running()
-  call.steps += 1
-  call.last_area = area
-  call.has_begun = call.has_begun or area != :activity or step is :store(_, _)
+fn Rig.check_nesting(edit self, step: Step, area: Area) {
+  is_owners = @is_only_for_owner(step, area)
+  edit nesting = @running().nesting
+  nesting.last_area = area
+  nesting.has_begun = nesting.has_begun or area != :activity or step is :store(_, _)
+  nesting.is_owner = nesting.is_owner or is_owners
 
   // The outermost call gives up the heap while it looks for work, and may be passed over then. If
-  // it finds some, it starts afresh by clearing the unsettled word.
-  is_looking = is_look_for_work(step, area)
-  starts_batch = is_start_of_batch(step, area)
-  if starts_batch { call.is_passed_over = false }
+  // it finds some, it starts afresh with a batch.
+  if is_start_of_batch(step, area) { nesting.is_passed_over = false }
   verify(
-    area == :activity or is_looking or not call.is_passed_over,
+    area == :activity or is_look_for_work(step, area) or not nesting.is_passed_over,
     "a handler used the heap or a level's stock in the middle of a call",
   )
 
-  needs_heap = match area {
-    :activity | :stock(_) => false
-    :unsettled => is_looking or starts_batch
-    :backlog => true
-    :roster => call.sharing != :share
-    :journal(level) => level != call.level
-    :heap => not is_own_word
-  }
-
-  call.is_owner = call.is_owner or needs_heap
   for edit lower in @calls[..@calls.size - 1] {
     uses_its_stock = area is :stock(plan) and plan.level == lower.level
-    if lower.has_begun and (needs_heap or uses_its_stock) { lower.is_passed_over = true }
+    if lower.nesting.has_begun and (is_owners or uses_its_stock) {
+      lower.nesting.is_passed_over = true
+    }
+  }
+}
+
+// Whether the running call has to own the heap to take this step.
+fn Rig.is_only_for_owner(self, step: Step, area: Area) -> Bool {
+  match area {
+    :activity | :stock(_) => false
+    :unsettled => is_look_for_work(step, area) or is_start_of_batch(step, area)
+    :backlog => true
+    :roster => @running().request.sharing != :share
+    :journal(level) => level != @running().level
+    :heap => not @is_own_word(step.address())
+  }
+}
+
+// The rig sees a step before it's taken, so it checks a store to a stock at the next one.
+fn watch_stocks(edit cpu: Processor<Rig>, step: Step, area: Area) {
+  if cpu.firmware.stock_change.take() is some((level, before)) {
+    cpu.firmware.check_stocks(level, before, cpu.allocator.stock_counts(cpu.ram))
+  }
+
+  if area is :stock(_) and step is :store(_, _) {
+    cpu.firmware.stock_change = (cpu.level, cpu.allocator.stock_counts(cpu.ram))
   }
 }
 
@@ -539,17 +603,20 @@ fn Rig.check_stocks(edit self, level: Level, before: [StockCount], after: [Stock
 
     if count.blocks > before[index].blocks {
       for edit call in @calls {
-        call.saw_refill = true
-        if call.level == level { call.refilled += 1 }
+        call.work.saw_refill = true
+        if call.level == level { call.work.refilled += 1 }
       }
     }
   }
 }
 
-// If nothing was refilled during the call, each stock had at least what it has now when it was
-// asked.
 fn check_refusal(cpu: Processor<Rig>, call: OpenCall, size: Size) {
-  if call.before is some(before) and not call.is_interrupted {
+  check_heap_had_none(cpu, call, size)
+  check_stocks_had_none(cpu, call, size)
+}
+
+fn check_heap_had_none(cpu: Processor<Rig>, call: OpenCall, size: Size) {
+  if call.outset.census is some(before) and not call.is_interrupted {
     verify(
       not census_shows_room(before, size),
       "an outermost handler was refused what the heap had",
@@ -559,8 +626,12 @@ fn check_refusal(cpu: Processor<Rig>, call: OpenCall, size: Size) {
   if call.level == 0 and not call.is_interrupted {
     verify(not census_shows_room(cpu.census(), size), "ordinary code was refused what the heap had")
   }
+}
 
-  if call.saw_refill { return }
+// If nothing was refilled during the call, each stock had at least what it has now when it was
+// asked.
+fn check_stocks_had_none(cpu: Processor<Rig>, call: OpenCall, size: Size) {
+  if call.work.saw_refill { return }
   for count in cpu.allocator.stock_counts(cpu.ram) {
     if count.plan.block_size < size { continue }
     if count.plan.level == call.level {
@@ -577,23 +648,28 @@ fn check_refusal(cpu: Processor<Rig>, call: OpenCall, size: Size) {
 // Whether this call is the lender's own, or may be refilling or borrowing from one of its stocks.
 // Each stretch of that begins with a store to the activity word, other than the one that enters.
 fn OpenCall.may_stop_loan(self, lender: Level) -> Bool {
-  (@level == lender and @has_begun)
-    or (@last_area is :stock(plan) and plan.level == lender)
-    or (@last_area == :activity and @steps > entering_steps)
+  (@level == lender and @nesting.has_begun)
+    or (@nesting.last_area is :stock(plan) and plan.level == lender)
+    or (@nesting.last_area == :activity and @steps > entering_steps)
 }
 
-// A free that was lost would leave a block that nobody holds, and the census itself panics at one
-// that was applied and is still listed.
-fn census_checked(cpu: Processor<Rig>) -> Census {
+// The census itself panics at a free that was applied and is still listed.
+fn checked_census(cpu: Processor<Rig>) -> Census {
   census = cpu.census()
-  verify(census.held == cpu.firmware.held.map(block => block.address).sorted(), "a block was lost")
-  shared = cpu.firmware.accounts.map(account => SharedBlock {
-    address: account.address,
-    shares: account.shares,
-  })
-
-  verify(census.shared == shared.sorted_by(block => block.address), "the shares were miscounted")
+  cpu.firmware.check_none_lost(census)
+  cpu.firmware.check_share_counts(census)
   census
+}
+
+// A free that was lost would leave a block that nobody holds.
+fn Rig.check_none_lost(self, census: Census) {
+  verify(census.held == @held.map(block => block.address).sorted(), "a block was lost")
+}
+
+fn Rig.check_share_counts(self, census: Census) {
+  shared =
+    @accounts.map(account => SharedBlock { address: account.address, shares: account.shares })
+  verify(census.shared == shared.sorted_by(block => block.address), "the shares were miscounted")
 }
 
 fn verify(condition: Bool, problem: Str) {
