@@ -2,7 +2,7 @@
 // keeps its own account of who holds what, and calls only what a user of the package can. But to
 // judge a single step it has to know where some words are, and rig/layout.stet lists those.
 
-part rig/layout
+part rig/calls, rig/layout, rig/nesting, rig/overlap
 
 import nestalloc {
   Address, Allocator, Area, Block, Census, Config, Level, Ram, Share, SharedBlock, StepBounds,
@@ -21,56 +21,6 @@ pub data Scenario {
   setup: List<Action> = [],
   // What ordinary code does, and then what each level's handler does whenever it runs.
   scripts: List<List<Action>>,
-}
-
-// A call that's under way.
-data OpenCall {
-  level: Level,
-  request: Request,
-  outset: Outset,
-  steps: Size = 0,
-  is_interrupted: Bool = false,
-  nesting: Nesting = Nesting {},
-  work: Work = Work {},
-}
-
-// What a call was given. A plain `allocate` or `settle` has none of these.
-data Request {
-  freeing: Address? = none,
-  sharing: SharingCall? = none,
-  // For `share`, which has none yet, this is the last word that it read from a stock.
-  bookkeeping: Address? = none,
-}
-
-// How things stood when a call began.
-data Outset {
-  activity: u32,
-  // How many steps had been taken, at all levels.
-  step: Size,
-  // This is taken only for a handler that's the outermost call.
-  census: Census?,
-}
-
-// The rig doesn't take the allocator's word for whether a call is under way. It notes each call
-// that a handler passes over, by using the heap or that level's stock. That was a fault if the call
-// then goes on with what it was doing.
-data Nesting {
-  // Whether the call has done anything but read the activity word.
-  has_begun: Bool = false,
-  // Whether it has done something that only the outermost call may.
-  is_owner: Bool = false,
-  is_passed_over: Bool = false,
-  last_area: Area = :activity,
-}
-
-// What has been done during a call.
-data Work {
-  // Whether any call has put a block in a stock.
-  saw_refill: Bool = false,
-  // How many blocks this one has put in stocks.
-  refilled: Size = 0,
-  // How many words of earlier holders it has written over.
-  wiped: Size = 0,
 }
 
 // A share counts from when it's returned until its release begins. The block that `share` is
@@ -274,58 +224,6 @@ fn close_account(edit cpu: Processor<Rig>, address: Address, take block: Block) 
   hold(edit cpu, take block)
 }
 
-// The call that's taking steps, which has cut into all the others.
-fn Rig.running(self) -> edit OpenCall { @calls[@calls.size - 1] }
-
-fn begin_call(edit cpu: Processor<Rig>, request: Request = Request {}) {
-  for edit lower in cpu.firmware.calls { lower.is_interrupted = true }
-  check_heap_is_given_up(cpu)
-  census: Census? = if cpu.level > 0 and not is_in_use(cpu.ram) { cpu.census() } else { none }
-  outset = Outset { activity: activity_in(cpu.ram), step: cpu.steps, census }
-  cpu.firmware.calls.push(OpenCall { level: cpu.level, request, outset })
-}
-
-fn end_call(edit cpu: Processor<Rig>) -> OpenCall {
-  call = cpu.firmware.calls.pop() else panic("a call was begun")
-  check_has_left(cpu, call)
-  cpu.firmware.note_return(call.level, cpu.steps)
-  if call.level > 0 { check_steps(cpu, call) }
-  if call.outset.census is some(before) and not call.is_interrupted {
-    check_batch(cpu, call, before)
-  }
-
-  call
-}
-
-// A new call is nested only if it really has cut into another.
-fn check_heap_is_given_up(cpu: Processor<Rig>) {
-  verify(
-    not is_in_use(cpu.ram) or cpu.firmware.calls.any(lower => lower.nesting.has_begun),
-    "the heap was never given up",
-  )
-}
-
-fn check_has_left(cpu: Processor<Rig>, call: OpenCall) {
-  verify(activity_in(cpu.ram) == call.outset.activity, "a call returned without leaving")
-}
-
-fn check_steps(cpu: Processor<Rig>, call: OpenCall) {
-  bounds = bounds_of(cpu, call)
-  bound = if call.nesting.is_owner { bounds.outermost } else { bounds.nested }
-  verify(call.steps <= bound, "a handler took too many steps")
-}
-
-fn bounds_of(cpu: Processor<Rig>, call: OpenCall) -> StepBounds {
-  kind = call.request.sharing else return cpu.allocator.step_bounds(call.level)
-  bounds = cpu.allocator.sharing_bounds(call.level)
-  match kind {
-    :share => bounds.share
-    :add_share => bounds.add_share
-    :release => bounds.release
-    :take_back => bounds.take_back
-  }
-}
-
 // A call by ordinary code leaves nothing that could be done.
 fn check_settled(cpu: Processor<Rig>, census: Census) {
   verify(census.deferred == 0, "ordinary code left a free unsettled")
@@ -413,13 +311,6 @@ fn measure_block(plans: [StockPlan], size: Size) -> Int {
   before - allocator.census(ram).free_bytes
 }
 
-fn hold(edit cpu: Processor<Rig>, take block: Block) {
-  verify(block.address % 8 == 0, "a block isn't aligned")
-  verify(not cpu.firmware.is_taken(block.address, max(block.size, 1)), "two blocks overlap")
-  bytes_of(edit cpu.ram, block).fill(0xff)
-  cpu.firmware.held.push(take block)
-}
-
 // Checks a new block, and counts its words as written from now on.
 fn Rig.check_clean(edit self, block: Block) {
   for word in block.address..block.address + block.size by word_size {
@@ -480,106 +371,6 @@ fn Rig.check_no_traces(self) {
   sizes = @held.map(block => block.size) + @accounts.map(account => account.size)
   held_words = sizes.sum(size => Int(size).ceil_div(word_size))
   verify(@written.size <= held_words, "ordinary code left the bytes of a freed block")
-}
-
-// Whether any of these bytes are in a block that's held, whole or by a share.
-fn Rig.is_held(self, address: Address, size: u32) -> Bool {
-  @held.any(block => overlaps(address, size, block.address, block.size))
-    or @accounts.any(account => overlaps(address, size, account.address, account.size))
-}
-
-// The same, or in the bookkeeping of such a block.
-fn Rig.is_taken(self, address: Address, size: u32) -> Bool {
-  @is_held(address, size) or @accounts.any(account => {
-    start = account.bookkeeping else return false
-    overlaps(address, size, start, @bookkeeping_size) and not @may_be_taken_back(account)
-  })
-}
-
-// A call that takes a block back frees the bookkeeping before it returns.
-fn Rig.may_be_taken_back(self, account: Account) -> Bool {
-  account.shares == 1
-    and @calls.any(
-      call => call.request.sharing == :take_back and call.request.bookkeeping == account.bookkeeping
-    )
-}
-
-fn overlaps(address: Address, size: u32, block: Address, block_size: u32) -> Bool {
-  address < Int(block) + max(block_size, 1) and block < address + size
-}
-
-// Keeps up what `is_own_word` goes by.
-fn watch_own_words(edit cpu: Processor<Rig>, step: Step, area: Area) {
-  if area == :journal(cpu.level) and step is :store(_, entry) {
-    Request { freeing, bookkeeping, .. } = cpu.firmware.running().request
-    if entry == freeing or bookkeeping.map(journal_entry_for) == entry {
-      cpu.firmware.newest_entries[cpu.level] = entry
-    }
-  }
-
-  if area is :stock(_) and step is :load(address) {
-    edit request = cpu.firmware.running().request
-    if request.sharing == :share { request.bookkeeping = cpu.ram.word(address) }
-  }
-}
-
-// Once ordinary code has settled, the roster has only the bookkeeping that's in use.
-fn Rig.forget_freed_bookkeeping(edit self) {
-  @enrolled = @accounts.filter_map(account => account.bookkeeping)
-}
-
-// Whether the running call may touch this word without owning the heap. Adding to the roster writes
-// in the bookkeeping that was added before.
-fn Rig.is_own_word(self, address: Address) -> Bool {
-  OpenCall { level, request, .. } = @running()
-  may_defer = request.freeing is not none or request.sharing == :take_back
-  request.freeing.map(link_word) == address
-    or (may_defer and address == @newest_entries[level])
-    or (@wipe and request.freeing.map(count_word) == address)
-    or (request.bookkeeping is some(start)
-      and overlaps(address, word_size, start, @bookkeeping_size))
-    or (request.sharing == :share
-      and @enrolled.any(start => overlaps(address, word_size, start, @bookkeeping_size)))
-}
-
-fn Rig.check_not_held(self, step: Step, area: Area) {
-  is_touched = area == :heap and @is_held(step.address(), word_size)
-  verify(not is_touched, "the allocator touched a held block")
-}
-
-fn Rig.check_nesting(edit self, step: Step, area: Area) {
-  is_owners = @is_only_for_owner(step, area)
-  edit nesting = @running().nesting
-  nesting.last_area = area
-  nesting.has_begun = nesting.has_begun or area != :activity or step is :store(_, _)
-  nesting.is_owner = nesting.is_owner or is_owners
-
-  // The outermost call gives up the heap while it looks for work, and may be passed over then. If
-  // it finds some, it starts afresh with a batch.
-  if is_start_of_batch(step, area) { nesting.is_passed_over = false }
-  verify(
-    area == :activity or is_look_for_work(step, area) or not nesting.is_passed_over,
-    "a handler used the heap or a level's stock in the middle of a call",
-  )
-
-  for edit lower in @calls[..@calls.size - 1] {
-    uses_its_stock = area is :stock(plan) and plan.level == lower.level
-    if lower.nesting.has_begun and (is_owners or uses_its_stock) {
-      lower.nesting.is_passed_over = true
-    }
-  }
-}
-
-// Whether the running call has to own the heap to take this step.
-fn Rig.is_only_for_owner(self, step: Step, area: Area) -> Bool {
-  match area {
-    :activity | :stock(_) => false
-    :unsettled => is_look_for_work(step, area) or is_start_of_batch(step, area)
-    :backlog => true
-    :roster => @running().request.sharing != :share
-    :journal(level) => level != @running().level
-    :heap => not @is_own_word(step.address())
-  }
 }
 
 // The rig sees a step before it's taken, so it checks a store to a stock at the next one.
@@ -659,11 +450,6 @@ fn checked_census(cpu: Processor<Rig>) -> Census {
   cpu.firmware.check_none_lost(census)
   cpu.firmware.check_share_counts(census)
   census
-}
-
-// A free that was lost would leave a block that nobody holds.
-fn Rig.check_none_lost(self, census: Census) {
-  verify(census.held == @held.map(block => block.address).sorted(), "a block was lost")
 }
 
 fn Rig.check_share_counts(self, census: Census) {
