@@ -2,7 +2,7 @@
 // keeps its own account of who holds what, and calls only what a user of the package can. But to
 // judge a single step it has to know where some words are, and rig/layout.stet lists those.
 
-part rig/calls, rig/layout, rig/nesting, rig/overlap
+part rig/batches, rig/calls, rig/layout, rig/loans, rig/nesting, rig/overlap, rig/room
 
 import nestalloc {
   Address, Allocator, Area, Block, Census, Config, Level, Ram, Share, SharedBlock, StepBounds,
@@ -224,93 +224,6 @@ fn close_account(edit cpu: Processor<Rig>, address: Address, take block: Block) 
   hold(edit cpu, take block)
 }
 
-// A call by ordinary code leaves nothing that could be done.
-fn check_settled(cpu: Processor<Rig>, census: Census) {
-  verify(census.deferred == 0, "ordinary code left a free unsettled")
-  verify(
-    not census_shows_room_to_refill(census),
-    "ordinary code left a stock that the heap has room for",
-  )
-  verify(
-    not trial_finds_room_to_refill(cpu, census),
-    "ordinary code left a stock that the heap would fill",
-  )
-}
-
-// This holds once every block has been given back.
-fn check_stocks_full(census: Census) {
-  for count in census.stocks {
-    verify(count.blocks == count.plan.capacity, "a stock wasn't refilled")
-  }
-}
-
-// An outermost handler does a whole batch of the work that's waiting, whichever level it's for.
-fn check_batch(cpu: Processor<Rig>, call: OpenCall, before: Census) {
-  (after, batch) = (cpu.census(), cpu.firmware.batch)
-  if cpu.firmware.wipe {
-    // Its own free is deferred too.
-    own = call.request.freeing is some(address)
-      and not after.shared.any(each => each.address == address)
-    applied = before.deferred + Int(own) - after.deferred
-    verify(
-      applied <= batch
-        and (after.deferred == 0 or applied + call.work.wiped / words_in_slice >= batch),
-      "a handler didn't wipe a batch",
-    )
-  } else {
-    verify(
-      after.deferred == max(before.deferred - batch, 0),
-      "a handler didn't apply a batch of frees",
-    )
-  }
-
-  verify(
-    call.work.refilled == batch or not census_shows_room_to_refill(after),
-    "a handler didn't refill a batch",
-  )
-}
-
-// Whether some stock is short, though the census shows room for one of its blocks.
-fn census_shows_room_to_refill(census: Census) -> Bool {
-  census.stocks.any(
-    count => count.blocks < count.plan.capacity and census_shows_room(census, count.plan.block_size)
-  )
-}
-
-// Whether some stock is short, though the heap gives a block of its size in a copy of the memory.
-// That's slower than going by the census, but leaves no margin to hide in.
-fn trial_finds_room_to_refill(cpu: Processor<Rig>, census: Census) -> Bool {
-  census.stocks.any(count => {
-    if count.blocks == count.plan.capacity { return false }
-    var trial = copy cpu.ram
-    _ = cpu.allocator.allocate(edit trial, 0, count.plan.block_size)
-    cpu.allocator.census(trial).free_bytes < census.free_bytes
-  })
-}
-
-// Whether the largest hole is so large that the heap has to serve a request. A large one may need
-// a sixteenth and 16 bytes to spare, but if a stock could hold it, the hole that it leaves is
-// enough.
-fn census_shows_room(census: Census, size: Size) -> Bool {
-  if census.largest_free < size + header_size { return false }
-  if size + header_size <= exact_room or census.largest_free >= size + size / 16 + 16 {
-    return true
-  }
-
-  plans = census.stocks.map(count => count.plan)
-  plans.any(plan => plan.block_size >= size) and census.largest_free >= measure_block(plans, size)
-}
-
-// How much of the heap a block takes, as measured in a new allocator with those sizes of stock.
-fn measure_block(plans: [StockPlan], size: Size) -> Int {
-  stocks = plans.map(plan => StockPlan { level: 0, block_size: plan.block_size, capacity: 0 })
-  var ram = Ram(u32(2 * size + 2048))
-  allocator = Allocator(edit ram, Config { top_level: 0, stocks }) catch _ { panic("it has room") }
-  before = allocator.census(ram).free_bytes
-  _ = allocator.allocate(edit ram, 0, size)
-  before - allocator.census(ram).free_bytes
-}
-
 // Checks a new block, and counts its words as written from now on.
 fn Rig.check_clean(edit self, block: Block) {
   for word in block.address..block.address + block.size by word_size {
@@ -371,77 +284,6 @@ fn Rig.check_no_traces(self) {
   sizes = @held.map(block => block.size) + @accounts.map(account => account.size)
   held_words = sizes.sum(size => Int(size).ceil_div(word_size))
   verify(@written.size <= held_words, "ordinary code left the bytes of a freed block")
-}
-
-// The rig sees a step before it's taken, so it checks a store to a stock at the next one.
-fn watch_stocks(edit cpu: Processor<Rig>, step: Step, area: Area) {
-  if cpu.firmware.stock_change.take() is some((level, before)) {
-    cpu.firmware.check_stocks(level, before, cpu.allocator.stock_counts(cpu.ram))
-  }
-
-  if area is :stock(_) and step is :store(_, _) {
-    cpu.firmware.stock_change = (cpu.level, cpu.allocator.stock_counts(cpu.ram))
-  }
-}
-
-// Compares the stocks before and after a store by `level`.
-fn Rig.check_stocks(edit self, level: Level, before: [StockCount], after: [StockCount]) {
-  for index, count in after {
-    verify(count.blocks <= count.plan.capacity, "a stock overflowed")
-    if count.plan.level != level and count.blocks < before[index].blocks {
-      verify(count.blocks > count.plan.minimum, "a loan didn't leave a stock above its minimum")
-    }
-
-    if count.blocks > before[index].blocks {
-      for edit call in @calls {
-        call.work.saw_refill = true
-        if call.level == level { call.work.refilled += 1 }
-      }
-    }
-  }
-}
-
-fn check_refusal(cpu: Processor<Rig>, call: OpenCall, size: Size) {
-  check_heap_had_none(cpu, call, size)
-  check_stocks_had_none(cpu, call, size)
-}
-
-fn check_heap_had_none(cpu: Processor<Rig>, call: OpenCall, size: Size) {
-  if call.outset.census is some(before) and not call.is_interrupted {
-    verify(
-      not census_shows_room(before, size),
-      "an outermost handler was refused what the heap had",
-    )
-  }
-
-  if call.level == 0 and not call.is_interrupted {
-    verify(not census_shows_room(cpu.census(), size), "ordinary code was refused what the heap had")
-  }
-}
-
-// If nothing was refilled during the call, each stock had at least what it has now when it was
-// asked.
-fn check_stocks_had_none(cpu: Processor<Rig>, call: OpenCall, size: Size) {
-  if call.work.saw_refill { return }
-  for count in cpu.allocator.stock_counts(cpu.ram) {
-    if count.plan.block_size < size { continue }
-    if count.plan.level == call.level {
-      verify(count.blocks == 0, "a level was refused a block from its own stock")
-    } else if not cpu.firmware.calls.any(lower => lower.may_stop_loan(count.plan.level)) {
-      verify(
-        count.blocks - 1 <= count.plan.minimum,
-        "a call was refused what an idle level could lend",
-      )
-    }
-  }
-}
-
-// Whether this call is the lender's own, or may be refilling or borrowing from one of its stocks.
-// Each stretch of that begins with a store to the activity word, other than the one that enters.
-fn OpenCall.may_stop_loan(self, lender: Level) -> Bool {
-  (@level == lender and @nesting.has_begun)
-    or (@nesting.last_area is :stock(plan) and plan.level == lender)
-    or (@nesting.last_area == :activity and @steps > entering_steps)
 }
 
 // The census itself panics at a free that was applied and is still listed.
