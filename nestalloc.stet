@@ -7,7 +7,7 @@
 
 pub module
 
-part census, settling, sharing, nesting_proof, owner_proof
+part census, freeing, settling, sharing, nesting_proof, owner_proof
 
 import ./core/activity { Activity, quiet }
 import ./core/backlog { Backlog, backlog_size }
@@ -81,7 +81,7 @@ pub type Allocator {
   claim is_laid_out(@top_level, @stocks, @heap.start())
 
 // Memory begins with these, and then has a journal for each level, the roster, the stocks and the
-// heap. `unsettled` is 1 if the journals or the backlog may have work that can be done.
+// heap.
 const activity_word: Address = 0
 const unsettled_word: Address = word_size
 const pending = Backlog { address: 2 * word_size }
@@ -118,7 +118,7 @@ pub fn Allocator.new(edit memory: any Memory, config: Config) -> Allocator fails
 
   main_heap = Heap.new(edit memory, next) else fail :memory_too_small
   announce(edit memory, quiet)
-  memory.store(unsettled_word, 0)
+  mark_settled(edit memory)
   pending.clear(edit memory)
   for level in 0..=top_level { journal_of(level).clear(edit memory) }
   roster_of(top_level).clear(edit memory)
@@ -148,7 +148,7 @@ pub fn Allocator.allocate(self, edit memory: any Memory, level: Level, size: Siz
 // Gives a block back, which always succeeds. Any level may free any level's block.
 pub fn Allocator.free(self, edit memory: any Memory, level: Level, take block: Block) {
   call = @enter(edit memory, level)
-  @free_block(edit memory, call, block.address, block.size)
+  @dispose_of_block(edit memory, call, block.address, block.size)
   @leave(edit memory, call)
 }
 
@@ -197,36 +197,6 @@ fn Allocator.find_block(self, edit memory: any Memory, call: Call, size: Size) -
   found
 }
 
-// Frees a block that had a holder. A wipe may be longer than any handler can spend, so it's always
-// left to the batches. Ordinary code then refills the stocks as it goes, too.
-fn Allocator.free_block(self, edit memory: any Memory, call: Call, block: Address, size: u32) {
-  if @wipe {
-    // The frees that have already returned go first, whichever journals they're in.
-    if call.is_outermost() and is_unsettled(edit memory) {
-      pending.set_refills(edit memory, @collect_journals(edit memory))
-    }
-
-    wiping.begin(edit memory, block, size)
-    defer_free(edit memory, call.level, block)
-  } else {
-    @give_back(edit memory, call, block)
-  }
-}
-
-fn Allocator.give_back(self, edit memory: any Memory, call: Call, block: Address) {
-  if call.is_outermost() {
-    @heap.free(edit memory, block)
-    retry_refills(edit memory)
-  } else {
-    defer_free(edit memory, call.level, block)
-  }
-}
-
-fn defer_free(edit memory: any Memory, level: Level, block: Address) {
-  journal_of(level).add_free(edit memory, block)
-  memory.store(unsettled_word, 1)
-}
-
 fn Allocator.allocate_from_heap(self, edit memory: any Memory, call: Call, size: Size) -> Address? {
   // A packet is rounded like a stock's blocks, so that its room is sure to serve the next one.
   room = if size <= @largest_stocked { heap.rounded(size) } else { size }
@@ -236,11 +206,6 @@ fn Allocator.allocate_from_heap(self, edit memory: any Memory, call: Call, size:
   // Ordinary code has the time to apply every deferred free before it gives up.
   @settle_all(edit memory, call)
   @heap.allocate(edit memory, room)
-}
-
-// A free may give a stock the room that it's waiting for.
-fn retry_refills(edit memory: any Memory) {
-  if pending.refills(edit memory) != 0 { memory.store(unsettled_word, 1) }
 }
 
 fn Allocator.take_from_stock(self, edit memory: any Memory, level: Level, size: Size) -> Address? {
@@ -284,7 +249,7 @@ fn Allocator.borrow(self, edit memory: any Memory, call: Call, size: Size) -> Ad
 
 fn request_refill(edit memory: any Memory, level: Level, stock_index: Size) {
   journal_of(level).request_refill(edit memory, stock_bit(stock_index))
-  memory.store(unsettled_word, 1)
+  mark_unsettled(edit memory)
 }
 
 fn stock_bit(stock_index: Size) -> StockSet { 1 << stock_index }

@@ -42,23 +42,32 @@ internal fn Allocator.any_route(self, edit memory: Unruly, level: Level, take re
   claim never uses Heap.allocate except [Allocator.allocate_from_heap, Allocator.settle_batch]
   claim never uses Heap.has_room except [Allocator.settle_batch]
   claim never uses Allocator.settle_all except [Allocator.allocate_from_heap, Allocator.leave]
-  claim never uses Heap.free except [Allocator.give_back, Allocator.settle_batch]
+  claim never uses Heap.free except [Allocator.return_to_heap, Allocator.settle_batch]
   claim never uses Allocator.settle_batch except [Allocator.allocate_from_heap, Allocator.leave]
   claim never uses Stock.lend except [Allocator.borrow]
-  claim never uses Journal.add_free except [Allocator.free_block, Allocator.give_back]
-  claim never uses Allocator.give_back except [Allocator.free_block, Allocator.free_bookkeeping]
-  claim never uses Allocator.free_block except [Allocator.free, Allocator.release]
-  claim never uses Allocator.free_bookkeeping except [Allocator.release, Allocator.take_back]
-  claim never uses wiping.begin except [Allocator.free_block]
+  claim never uses Journal.add_free except [
+    Allocator.dispose_of_block,
+    Allocator.dispose_of_bookkeeping,
+  ]
+  claim never uses Allocator.return_to_heap except [
+    Allocator.dispose_of_block,
+    Allocator.dispose_of_bookkeeping,
+  ]
+  claim never uses Allocator.dispose_of_block except [Allocator.free, Allocator.release]
+  claim never uses Allocator.dispose_of_bookkeeping except [Allocator.release, Allocator.take_back]
+  claim never uses wiping.begin except [Allocator.dispose_of_block]
   claim never uses wiping.wipe_slice except [Allocator.settle_batch]
   claim never uses Allocator.find_block except [Allocator.allocate, Allocator.share]
   claim never uses Roster.add except [Allocator.share]
-  claim never uses Roster.remove except [Allocator.free_bookkeeping, Allocator.settle_batch]
+  claim never uses Roster.remove except [Allocator.dispose_of_bookkeeping, Allocator.settle_batch]
   claim never uses Roster.clear
   claim never uses Tally.start except [Allocator.share]
   claim never uses Tally.add except [Allocator.add_share]
   claim never uses Tally.release except [Allocator.release]
-  claim never uses Allocator.collect_journals except [Allocator.free_block, Allocator.settle_batch]
+  claim never uses Allocator.collect_journals except [
+    Allocator.dispose_of_block,
+    Allocator.settle_batch,
+  ]
   claim never uses Journal.collect except [Allocator.collect_journals]
   claim never uses Backlog.add_frees except [Allocator.collect_journals]
   claim never uses Backlog.next_free except [Allocator.settle_batch]
@@ -242,8 +251,8 @@ internal fn Allocator.any_free(self, edit memory: Unruly, level: Level, take blo
     Backlog.next_free<Unruly> called or (not @wipe and is_shown(level) and address == block.address)
   }
 
-  claim Allocator.free_block<Unruly>.calls.size == 1
-  claim before Allocator.free_block<Unruly>(_, _, _, address, size) {
+  claim Allocator.dispose_of_block<Unruly>.calls.size == 1
+  claim before Allocator.dispose_of_block<Unruly>(_, _, _, address, size) {
     is_shown(level) and address == block.address and size == block.size
   }
 
@@ -269,8 +278,8 @@ internal fn Allocator.any_release(self, edit memory: Unruly, level: Level, take 
     is_own_tally(@top_level, share, tally) and at == level and is_shown(level)
   }
 
-  claim Allocator.free_block<Unruly>.calls.size == Int(Tally.release<Unruly> returned true)
-  claim before Allocator.free_block<Unruly>(_, _, call, address, size) {
+  claim Allocator.dispose_of_block<Unruly>.calls.size == Int(Tally.release<Unruly> returned true)
+  claim before Allocator.dispose_of_block<Unruly>(_, _, call, address, size) {
     is_shown(level)
       and last Allocator.enter<Unruly> returned entered
       and entered == call
@@ -278,19 +287,14 @@ internal fn Allocator.any_release(self, edit memory: Unruly, level: Level, take 
       and size == share.size
   }
 
-  // With wiping on, the block goes to the journal without passing through `give_back`.
-  claim Allocator.give_back<Unruly>.calls.size
-    == if Tally.release<Unruly> returned true { 2 - Int(@wipe) } else { 0 }
-  claim before Allocator.give_back<Unruly>(_, _, call, entry) {
+  claim Allocator.dispose_of_bookkeeping<Unruly>.calls.size
+    == Int(Tally.release<Unruly> returned true)
+  claim before Allocator.dispose_of_bookkeeping<Unruly>(_, _, call, books) {
     is_shown(level)
       and last Allocator.enter<Unruly> returned entered
       and entered == call
-      and entry
-        == if Allocator.free_block<Unruly> returned _ {
-          books_entry(call, share)
-        } else {
-          share.address
-        }
+      and books.address == share.bookkeeping
+      and Allocator.dispose_of_block<Unruly> returned _
   }
 
   @release(edit memory, level, share)
@@ -308,12 +312,13 @@ internal fn Allocator.any_take_back(
   }
 
   claim (result is :taken(_)) == (Tally.is_only_share<Unruly> returned true)
-  claim Allocator.give_back<Unruly>.calls.size == if result is :taken(_) { 1 } else { 0 }
-  claim before Allocator.give_back<Unruly>(_, _, call, entry) {
+  claim Allocator.dispose_of_bookkeeping<Unruly>.calls.size
+    == if result is :taken(_) { 1 } else { 0 }
+  claim before Allocator.dispose_of_bookkeeping<Unruly>(_, _, call, books) {
     is_shown(level)
       and last Allocator.enter<Unruly> returned entered
       and entered == call
-      and entry == books_entry(call, share)
+      and books.address == share.bookkeeping
   }
 
   claim match result {
@@ -326,10 +331,6 @@ internal fn Allocator.any_take_back(
 
 spec fn is_own_tally(top_level: Level, share: Share, tally: Tally) -> Bool {
   tally.address == share.bookkeeping + 20 and tally.top_level == top_level
-}
-
-spec fn books_entry(call: Call, share: Share) -> Int {
-  share.bookkeeping + if call.is_outermost() { 0 } else { 4 }
 }
 
 // With wiping on, a block's wipe is begun for its whole size, and it then goes to the call's own
@@ -351,28 +352,24 @@ internal fn Allocator.any_block(self, edit memory: Unruly, call: Call, block: Ad
     call.is_outermost() and Journal.add_free<Unruly> never called
   }
 
-  @free_block(edit memory, call, block, size)
+  @dispose_of_block(edit memory, call, block, size)
 }
 
-// What's given back goes to the heap or to the call's own journal, once, and never to both.
-internal fn Allocator.any_give_back(self, edit memory: Unruly, call: Call, entry: Address) {
+// Bookkeeping goes to the heap or to the call's own journal, once, and never to both.
+internal fn Allocator.any_discard(self, edit memory: Unruly, call: Call, books: Bookkeeping) {
   claim Heap.free<Unruly>.calls.size == Int(call.is_outermost())
   claim Journal.add_free<Unruly>.calls.size == Int(not call.is_outermost())
-  claim before Heap.free<Unruly>(_, _, block) { block == entry }
-  claim before Journal.add_free<Unruly>(journal, _, block) {
-    journal == journal_of(call.level) and block == entry
+  claim before Heap.free<Unruly>(_, _, block) { block == books.address }
+  claim before Journal.add_free<Unruly>(journal, _, entry) {
+    journal == journal_of(call.level) and entry == books.address + 4
   }
 
-  @give_back(edit memory, call, entry)
-}
-
-// Only the heap's owner takes bookkeeping off the roster, which it does before it frees it.
-internal fn Allocator.any_discard(self, edit memory: Unruly, call: Call, books: Bookkeeping) {
+  // Only the heap's owner takes it off the roster, which it does before it frees it.
   claim before Roster.remove<Unruly>(_, _, member) {
     call.is_outermost() and member == books.address + 8
   }
 
   claim before Heap.free<Unruly>(_, _, _) { Roster.remove<Unruly> called }
 
-  @free_bookkeeping(edit memory, call, books)
+  @dispose_of_bookkeeping(edit memory, call, books)
 }

@@ -36,13 +36,16 @@ fn Allocator.settle_all(self, edit memory: any Memory, call: Call) {
   while is_unsettled(edit memory) { @settle_batch(edit memory, call) }
 }
 
+// The unsettled word is set if the journals or the backlog may have work that can be done.
 fn is_unsettled(edit memory: any Memory) -> Bool { memory.load(unsettled_word) != 0 }
+fn mark_unsettled(edit memory: any Memory) { memory.store(unsettled_word, 1) }
+fn mark_settled(edit memory: any Memory) { memory.store(unsettled_word, 0) }
 
 fn Allocator.settle_batch(self, edit memory: any Memory, call: Call) {
   claim if call.level > 0 { memory.steps() - old memory.steps() <= @batch_steps() }
 
   // This is cleared first, so that an entry which the loop below misses sets it again.
-  memory.store(unsettled_word, 0)
+  mark_settled(edit memory)
   var requested = @collect_journals(edit memory)
   @apply_frees(edit memory)
   added_any = @refill_stocks(edit memory, call, edit requested)
@@ -50,7 +53,14 @@ fn Allocator.settle_batch(self, edit memory: any Memory, call: Call) {
 
   // A refill that's left may have run out of batch. If nothing was added, it waits for a free.
   if (added_any and requested != 0) or pending.has_frees(edit memory) {
-    memory.store(unsettled_word, 1)
+    mark_unsettled(edit memory)
+  }
+}
+
+// Puts all that's in the journals in line, ahead of any later entry, and does none of that work.
+fn Allocator.move_journals_to_backlog(self, edit memory: any Memory) {
+  if is_unsettled(edit memory) {
+    pending.set_refills(edit memory, @collect_journals(edit memory))
   }
 }
 

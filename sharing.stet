@@ -59,8 +59,8 @@ pub fn Allocator.add_share(self, edit memory: any Memory, level: Level, share: S
 pub fn Allocator.release(self, edit memory: any Memory, level: Level, take share: Share) {
   call = @enter(edit memory, level)
   if share.books().tally(@top_level).release(edit memory, level) {
-    @free_block(edit memory, call, share.address, share.size)
-    @free_bookkeeping(edit memory, call, share.books())
+    @dispose_of_block(edit memory, call, share.address, share.size)
+    @dispose_of_bookkeeping(edit memory, call, share.books())
   }
 
   @leave(edit memory, call)
@@ -78,7 +78,7 @@ pub fn Allocator.take_back(
 ) -> TakeBackResult {
   call = @enter(edit memory, level)
   is_only = share.books().tally(@top_level).is_only_share(edit memory, level)
-  if is_only { @free_bookkeeping(edit memory, call, share.books()) }
+  if is_only { @dispose_of_bookkeeping(edit memory, call, share.books()) }
   @leave(edit memory, call)
   if is_only { :taken(Block { address: share.address, size: share.size }) } else { :refused(share) }
 }
@@ -105,16 +105,5 @@ pub fn Allocator.sharing_bounds(self, level: Level) -> SharingBounds {
       outermost: 77 + levels + @ordering_steps() + @batch_steps(),
     },
     take_back: StepBounds { nested: 11 + levels, outermost: 44 + levels + @batch_steps() },
-  }
-}
-
-// A nested call may have cut into a release that's still reading the tally. That's safe, since a
-// deferred free writes only the link, and isn't applied until every such call is done with it.
-fn Allocator.free_bookkeeping(self, edit memory: any Memory, call: Call, books: Bookkeeping) {
-  if call.is_outermost() {
-    roster_of(@top_level).remove(edit memory, books.member())
-    @give_back(edit memory, call, books.address)
-  } else {
-    @give_back(edit memory, call, books.entry())
   }
 }
