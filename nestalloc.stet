@@ -7,7 +7,7 @@
 
 pub module
 
-part census, freeing, settling, sharing, nesting_proof, owner_proof
+part census, competing, freeing, settling, sharing, nesting_proof, owner_proof
 
 import ./core/activity { Activity, quiet }
 import ./core/backlog { Backlog, backlog_size }
@@ -177,6 +177,7 @@ fn own_stocks(all: [Stock], level: Level) -> Size { all.count(stock => stock.pla
 data Call { level: Level, interrupted: Activity }
 
 fn Call.is_outermost(self) -> Bool { @interrupted == quiet }
+fn Call.is_by_handler(self) -> Bool { @level > 0 }
 fn Call.activity(self) -> Activity { @interrupted.entered_by(@level) }
 
 fn Allocator.enter(self, edit memory: any Memory, level: Level) -> Call {
@@ -201,7 +202,7 @@ fn Allocator.allocate_from_heap(self, edit memory: any Memory, call: Call, size:
   // A packet is rounded like a stock's blocks, so that its room is sure to serve the next one.
   room = if size <= @largest_stocked { heap.rounded(size) } else { size }
   found = @heap.allocate(edit memory, room)
-  if found is not none or call.level > 0 { return found }
+  if found is not none or call.is_by_handler() { return found }
 
   // Ordinary code has the time to apply every deferred free before it gives up.
   @settle_all(edit memory, call)
@@ -253,3 +254,8 @@ fn request_refill(edit memory: any Memory, level: Level, stock_index: Size) {
 }
 
 fn stock_bit(stock_index: Size) -> StockSet { 1 << stock_index }
+fn has_stock(set: StockSet, index: Size) -> Bool { (set & stock_bit(index)) != 0 }
+fn without_stock(set: StockSet, index: Size) -> StockSet { set & ~stock_bit(index) }
+
+// Whether the set has a stock of a lower level, or of the same level with smaller blocks.
+fn has_stock_below(set: StockSet, index: Size) -> Bool { (set & (stock_bit(index) - 1)) != 0 }

@@ -41,7 +41,7 @@ internal fn Allocator.any_route(self, edit memory: Unruly, level: Level, take re
   claim never uses Stock.withdraw except [Allocator.find_block]
   claim never uses Heap.allocate except [Allocator.allocate_from_heap, Allocator.settle_batch]
   claim never uses Heap.has_room except [Allocator.settle_batch]
-  claim never uses Allocator.settle_all except [Allocator.allocate_from_heap, Allocator.leave]
+  claim never uses Allocator.settle_all except [Allocator.allocate_from_heap]
   claim never uses Heap.free except [Allocator.return_to_heap, Allocator.settle_batch]
   claim never uses Allocator.settle_batch except [Allocator.allocate_from_heap, Allocator.leave]
   claim never uses Stock.lend except [Allocator.borrow]
@@ -130,22 +130,43 @@ internal fn Allocator.any_search(self, edit memory: Unruly, call: Call, size: Si
   _ = @find_block(edit memory, call, size)
 }
 
-// A call that's leaving uses the heap only in a batch. Before each batch, or each run of them, it
-// has shown itself again or has yet to give the heap up. It puts back the activity word it found.
+// A call that's leaving uses the heap only in a batch, and has shown itself again before each one,
+// unless it's ordinary code that keeps the heap. It puts back the activity word that it found.
 internal fn Allocator.any_exit(self, edit memory: Unruly, call: Call) {
   claim before Allocator.settle_batch<Unruly>(_, _, owner) {
-    (@keeps_heap(call) or is_shown(call.level)) and owner == call
+    ((call.level == 0 and @stocks.size > 1) or is_shown(call.level)) and owner == call
   }
 
-  claim before Allocator.settle_all<Unruly>(_, _, _) {
-    announce<Unruly> never called or is_shown(call.level)
+  // In that case it has yet to give the heap up, and `any_kept_heap` goes on from there.
+  claim before Allocator.leave_keeping_heap<Unruly>(_, _, owner) {
+    announce<Unruly> never called and owner == call
   }
+
+  claim Allocator.leave_keeping_heap<Unruly>.calls.size
+    == Int(call.is_outermost() and call.level == 0 and @stocks.size > 1)
 
   claim last announce<Unruly>(_, now) returned _ and now == call.interrupted
   claim never uses Heap.allocate except [Allocator.settle_batch]
   claim never uses Heap.free except [Allocator.settle_batch]
 
   @leave(edit memory, call)
+}
+
+// Between its batches, ordinary code that keeps the heap changes the activity word only when it
+// tries to leave. If it has another batch after that, the try has left it shown again.
+internal fn Allocator.any_kept_heap(self, edit memory: Unruly, call: Call) {
+  claim never uses announce except [try_to_leave, Allocator.settle_batch]
+  claim before Allocator.settle_batch<Unruly>(_, _, _) { try_to_leave<Unruly> never returned true }
+  claim before try_to_leave<Unruly>(_, leaving) { leaving == call }
+
+  @leave_keeping_heap(edit memory, call)
+}
+
+internal fn any_try_to_leave(edit memory: Unruly, call: Call) -> Bool {
+  claim result == (is_unsettled<Unruly> returned false)
+  claim result or is_shown(call.level)
+
+  try_to_leave(edit memory, call)
 }
 
 // The activity word goes on showing the call from one batch of a run to the next.

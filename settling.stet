@@ -2,36 +2,46 @@
 part of nestalloc
 
 fn Allocator.leave(self, edit memory: any Memory, call: Call) {
-  claim if call.level > 0 {
+  claim if call.is_by_handler() {
     memory.steps() - old memory.steps() <= if call.is_outermost() { 4 + @batch_steps() } else { 1 }
   }
 
-  if not call.is_outermost() { return announce(edit memory, call.interrupted) }
-  if @keeps_heap(call) { @settle_all(edit memory, call) }
-  announce(edit memory, quiet)
-
-  // The heap is given up before each look at the journals. In the other order, a handler that came
-  // between the two would leave an entry that nobody was going to read. This way, it finds the heap
-  // free, and does its own work.
-  while is_unsettled(edit memory) {
-    announce(edit memory, call.activity())
-    if @keeps_heap(call) {
-      @settle_all(edit memory, call)
-    } else {
-      @settle_batch(edit memory, call)
-    }
-
-    announce(edit memory, quiet)
-
-    // Higher levels could keep a handler here for ever.
-    if call.level > 0 { return }
+  if not call.is_outermost() {
+    announce(edit memory, call.interrupted)
+  } else if call.is_by_handler() {
+    @leave_after_one_batch(edit memory, call)
+  } else if @stocks_can_compete() {
+    @leave_keeping_heap(edit memory, call)
+  } else {
+    @leave_batch_by_batch(edit memory, call)
   }
 }
 
-// Where stocks can compete for room, ordinary code keeps the heap from one batch to the next. A
-// handler that took over would refill them all from what had been freed so far.
-fn Allocator.keeps_heap(self, call: Call) -> Bool { call.level == 0 and @stocks.size > 1 }
+// A handler doesn't look for work again, since higher levels could keep it here for ever.
+fn Allocator.leave_after_one_batch(self, edit memory: any Memory, call: Call) {
+  if try_to_leave(edit memory, call) { return }
+  @settle_batch(edit memory, call)
+  announce(edit memory, quiet)
+}
 
+// Ordinary code settles everything, and a handler may take the heap between any two batches.
+fn Allocator.leave_batch_by_batch(self, edit memory: any Memory, call: Call) {
+  while not try_to_leave(edit memory, call) { @settle_batch(edit memory, call) }
+}
+
+// Gives the heap up, and then looks for work. If there's some, it takes the heap again and returns
+// false.
+//
+// In the other order, a handler that came between the two would leave an entry that nobody was
+// going to read. This way, it finds the heap free, and does its own work.
+fn try_to_leave(edit memory: any Memory, call: Call) -> Bool {
+  announce(edit memory, quiet)
+  if not is_unsettled(edit memory) { return true }
+  announce(edit memory, call.activity())
+  false
+}
+
+// Settles everything in the middle of a call, which goes on using the heap afterward.
 fn Allocator.settle_all(self, edit memory: any Memory, call: Call) {
   while is_unsettled(edit memory) { @settle_batch(edit memory, call) }
 }
@@ -42,7 +52,7 @@ fn mark_unsettled(edit memory: any Memory) { memory.store(unsettled_word, 1) }
 fn mark_settled(edit memory: any Memory) { memory.store(unsettled_word, 0) }
 
 fn Allocator.settle_batch(self, edit memory: any Memory, call: Call) {
-  claim if call.level > 0 { memory.steps() - old memory.steps() <= @batch_steps() }
+  claim if call.is_by_handler() { memory.steps() - old memory.steps() <= @batch_steps() }
 
   // This is cleared first, so that an entry which the loop below misses sets it again.
   mark_settled(edit memory)
@@ -106,40 +116,26 @@ fn Allocator.refill_stocks(
   call: Call,
   edit requested: StockSet,
 ) -> Bool {
-  claim if call.level > 0 {
+  claim if call.is_by_handler() {
     memory.steps() - old memory.steps() <= 6 * @stocks.size + 32 * Int(@batch)
   }
 
   var allowance = Int(@batch)
   for index, stock in reverse @stocks {
-    invariant if call.level > 0 {
+    invariant if call.is_by_handler() {
       memory.steps() - old memory.steps() <= 6 * (@stocks.size - index) + 32 * (@batch - allowance)
     }
 
-    if (requested & stock_bit(index)) == 0 { continue }
+    if not has_stock(requested, index) { continue }
     shortfall = stock.shortfall(edit memory)
-    has_rivals = (requested & (stock_bit(index) - 1)) != 0
-    if call.level == 0 and has_rivals and @needs_more_frees(edit memory, stock, shortfall) { break }
+    if @must_save_room(edit memory, call, requested, index, shortfall) { break }
 
     added = @add_blocks(edit memory, call, stock, min(Int(shortfall), allowance))
-    if added == shortfall { requested ^= stock_bit(index) }
+    if added == shortfall { requested = without_stock(requested, index) }
     allowance -= added
   }
 
   allowance < @batch
-}
-
-// Whether the heap can't fill a stock yet, but may after the frees that are in the backlog or have
-// just been journaled. Until then, any block that's cut could spoil the room that they make
-// together, even one for this stock.
-fn Allocator.needs_more_frees(
-  self,
-  edit memory: any Memory,
-  stock: Stock,
-  shortfall: Size,
-) -> Bool {
-  (pending.has_frees(edit memory) or is_unsettled(edit memory))
-    and not @heap.has_room(edit memory, room_of(stock), shortfall)
 }
 
 // Returns how many blocks the heap had room for.
