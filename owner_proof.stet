@@ -255,12 +255,12 @@ internal fn Allocator.any_wipe(self, edit memory: Unruly, call: Call) {
 internal fn Allocator.any_free(self, edit memory: Unruly, level: Level, take block: Block) {
   // A nested call writes its block in its own journal, once, and doesn't free it too. With wiping
   // on, the outermost call does the same, and any free is in a batch.
+  claim every Allocator.enter<Unruly> returned call {
+    Journal.add_free<Unruly>.calls.size == Int(@wipe or not call.is_outermost())
+  }
+
   claim after Allocator.enter<Unruly> returned call {
-    if call.is_outermost() {
-      Journal.add_free<Unruly>.calls.size == Int(@wipe)
-    } else {
-      Journal.add_free<Unruly>.calls.size == 1 and Heap.free<Unruly>.calls.size == 0
-    }
+    call.is_outermost() or Heap.free<Unruly> never called
   }
 
   claim before Journal.add_free<Unruly>(journal, _, address) {
