@@ -7,7 +7,7 @@
 
 pub module
 
-part census, competing, freeing, settling, sharing, nesting_proof, owner_proof
+part bounds, census, competing, freeing, settling, sharing, nesting_proof, owner_proof
 
 import ./core/activity { Activity, quiet }
 import ./core/backlog { Backlog, backlog_size }
@@ -158,21 +158,6 @@ pub fn Allocator.settle(self, edit memory: any Memory, level: Level) {
   @leave(edit memory, @enter(edit memory, level))
 }
 
-// The most memory steps that one call by a handler can take, whatever interrupts it. The steps of
-// the handlers that do interrupt it are their own.
-pub data StepBounds { nested: Int, outermost: Int }
-
-// These are for `allocate`, `free` and `settle`. `sharing_bounds` has those of the other calls.
-pub fn Allocator.step_bounds(self, level: Level) -> StepBounds {
-  require level > 0
-
-  own = own_stocks(@stocks, level)
-  nested = 9 + 2 * own + 7 * (@stocks.size - own) + Int(@wipe)
-  StepBounds { nested, outermost: nested + 27 + @ordering_steps() + @batch_steps() }
-}
-
-fn own_stocks(all: [Stock], level: Level) -> Size { all.count(stock => stock.plan.level == level) }
-
 // A call that is under way, and the activity that it found when it began.
 data Call { level: Level, interrupted: Activity }
 
@@ -211,7 +196,8 @@ fn Allocator.allocate_from_heap(self, edit memory: any Memory, call: Call, size:
 
 fn Allocator.take_from_stock(self, edit memory: any Memory, level: Level, size: Size) -> Address? {
   claim memory.steps() - old memory.steps()
-    <= 2 * own_stocks(@stocks, level) + if result is none { 0 } else { 6 }
+    <= steps_to_ask_own_stock * own_stocks(@stocks, level)
+      + if result is none { 0 } else { steps_to_withdraw }
 
   for index, stock in @stocks {
     if stock.plan.level != level or stock.plan.block_size < size { continue }
@@ -226,11 +212,11 @@ fn Allocator.take_from_stock(self, edit memory: any Memory, level: Level, size: 
 // Asks the lowest level first. The loan is paid back by a refill, and not by the borrower.
 fn Allocator.borrow(self, edit memory: any Memory, call: Call, size: Size) -> Address? {
   claim memory.steps() - old memory.steps()
-    <= 7 * (@stocks.size - own_stocks(@stocks, call.level)) + 5
+    <= steps_to_ask_lender * (@stocks.size - own_stocks(@stocks, call.level)) + steps_to_borrow
 
   for index, stock in @stocks {
     invariant memory.steps() - old memory.steps()
-      <= 7 * (index - own_stocks(@stocks[..index], call.level))
+      <= steps_to_ask_lender * (index - own_stocks(@stocks[..index], call.level))
 
     // What this call saw on entry is still so. Lower levels are stopped, and higher ones have
     // always finished by the time that it takes a step.

@@ -3,7 +3,12 @@ part of nestalloc
 
 fn Allocator.leave(self, edit memory: any Memory, call: Call) {
   claim if call.is_by_handler() {
-    memory.steps() - old memory.steps() <= if call.is_outermost() { 4 + @batch_steps() } else { 1 }
+    memory.steps() - old memory.steps()
+      <= if call.is_outermost() {
+        steps_to_leave_outermost + @steps_for_batch()
+      } else {
+        steps_to_leave_nested
+      }
   }
 
   if not call.is_outermost() {
@@ -52,7 +57,7 @@ fn mark_unsettled(edit memory: any Memory) { memory.store(unsettled_word, 1) }
 fn mark_settled(edit memory: any Memory) { memory.store(unsettled_word, 0) }
 
 fn Allocator.settle_batch(self, edit memory: any Memory, call: Call) {
-  claim if call.is_by_handler() { memory.steps() - old memory.steps() <= @batch_steps() }
+  claim if call.is_by_handler() { memory.steps() - old memory.steps() <= @steps_for_batch() }
 
   // This is cleared first, so that an entry which the loop below misses sets it again.
   mark_settled(edit memory)
@@ -77,7 +82,7 @@ fn Allocator.move_journals_to_backlog(self, edit memory: any Memory) {
 // Moves the journals' frees to the backlog, from the lowest level up. Returns every stock that has
 // asked for a refill, which the caller has to put back in the backlog.
 fn Allocator.collect_journals(self, edit memory: any Memory) -> StockSet {
-  claim memory.steps() - old memory.steps() <= 1 + 13 * (@top_level + 1)
+  claim memory.steps() - old memory.steps() <= 1 + @steps_to_collect()
 
   var requested = pending.refills(edit memory)
   for level in 0..=@top_level {
@@ -90,7 +95,7 @@ fn Allocator.collect_journals(self, edit memory: any Memory) -> StockSet {
 }
 
 fn Allocator.apply_frees(self, edit memory: any Memory) {
-  claim memory.steps() - old memory.steps() <= 37 * Int(@batch) + @wiping_steps()
+  claim memory.steps() - old memory.steps() <= @steps_to_apply_frees()
 
   for _ in 0..@batch {
     entry = pending.next_free(edit memory) else return
@@ -116,14 +121,13 @@ fn Allocator.refill_stocks(
   call: Call,
   edit requested: StockSet,
 ) -> Bool {
-  claim if call.is_by_handler() {
-    memory.steps() - old memory.steps() <= 6 * @stocks.size + 32 * Int(@batch)
-  }
+  claim if call.is_by_handler() { memory.steps() - old memory.steps() <= @steps_to_refill() }
 
   var allowance = Int(@batch)
   for index, stock in reverse @stocks {
     invariant if call.is_by_handler() {
-      memory.steps() - old memory.steps() <= 6 * (@stocks.size - index) + 32 * (@batch - allowance)
+      memory.steps() - old memory.steps()
+        <= steps_to_try_refill * (@stocks.size - index) + steps_to_add_block * (@batch - allowance)
     }
 
     if not has_stock(requested, index) { continue }
@@ -147,7 +151,8 @@ fn Allocator.add_blocks(
   wanted: Size,
 ) -> Size {
   claim result <= wanted
-  claim memory.steps() - old memory.steps() <= 32 * result + 4
+  claim memory.steps() - old memory.steps()
+    <= steps_to_add_block * result + steps_to_be_refused_by_heap
 
   for added in 0..wanted {
     block = @heap.allocate(edit memory, room_of(stock)) else return added
@@ -157,20 +162,4 @@ fn Allocator.add_blocks(
   }
 
   wanted
-}
-
-// The most steps that a handler's batch takes. It's 13 to collect a journal, 6 to find that a stock
-// can't be refilled, 37 to apply a free, and 32 to put a block in a stock.
-fn Allocator.batch_steps(self) -> Int {
-  5 + 13 * (@top_level + 1) + 6 * @stocks.size + (37 + 32) * Int(@batch) + @wiping_steps()
-}
-
-// The most steps that a batch spends on wiping, at 66 for a slice.
-fn Allocator.wiping_steps(self) -> Int {
-  if @wipe { 66 * Int(@batch) } else { 0 }
-}
-
-// With wiping on, an outermost call may collect the journals once more, ahead of its own block.
-fn Allocator.ordering_steps(self) -> Int {
-  if @wipe { 13 * (@top_level + 1) } else { 0 }
 }

@@ -82,28 +82,3 @@ pub fn Allocator.take_back(
   @leave(edit memory, call)
   if is_only { :taken(Block { address: share.address, size: share.size }) } else { :refused(share) }
 }
-
-pub data SharingBounds {
-  share: StepBounds,
-  add_share: StepBounds,
-  release: StepBounds,
-  take_back: StepBounds,
-}
-
-pub fn Allocator.sharing_bounds(self, level: Level) -> SharingBounds {
-  require level > 0
-
-  (levels, allocating) = (@top_level + 1, @step_bounds(level))
-  SharingBounds {
-    share: StepBounds {
-      nested: allocating.nested + 8 + levels,
-      outermost: allocating.outermost + 8 + levels,
-    },
-    add_share: StepBounds { nested: 8 + levels, outermost: 11 + levels + @batch_steps() },
-    release: StepBounds {
-      nested: 20 + levels + Int(@wipe),
-      outermost: 77 + levels + @ordering_steps() + @batch_steps(),
-    },
-    take_back: StepBounds { nested: 11 + levels, outermost: 44 + levels + @batch_steps() },
-  }
-}
