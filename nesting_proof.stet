@@ -154,14 +154,15 @@ spec fn Allocator.is_in_bookkeeping(self, start: Address, address: Address) -> B
   start <= address < start + bookkeeping_size(@top_level)
 }
 
+internal type CallOnShare = add_share | release | take_back
+
 // The calls on a share also use its bookkeeping, and only the last release writes in the block.
 internal fn Allocator.nested_on_share(
   self,
   edit memory: Watched,
   level: Level,
   take share: Share,
-  is_release: Bool,
-  is_addition: Bool,
+  kind: CallOnShare,
 ) {
   proved require memory.activity != 0,
     memory.journal == journal_start(level),
@@ -178,7 +179,7 @@ internal fn Allocator.nested_on_share(
     @is_open_to(level, found, address)
       or @is_in_bookkeeping(share.bookkeeping, address)
       or (@is_deferral_word(share.address, address) and Tally.release<Watched> returned true)
-      or (address == old memory.newest and (is_release or not is_addition))
+      or (address == old memory.newest and kind != :add_share)
   }
 
   claim before Watched.load(now, address) {
@@ -191,12 +192,10 @@ internal fn Allocator.nested_on_share(
 
   claim memory.activity == old memory.activity
 
-  if is_release {
-    @release(edit memory, level, share)
-  } else if is_addition {
-    _ = @add_share(edit memory, level, share)
-  } else {
-    _ = @take_back(edit memory, level, share)
+  match kind {
+    :add_share => _ = @add_share(edit memory, level, share)
+    :release => @release(edit memory, level, share)
+    :take_back => _ = @take_back(edit memory, level, share)
   }
 }
 
