@@ -9,8 +9,13 @@ spec fn is_shown(level: Level) -> Bool {
   last announce<Unruly>(_, now) returned _ and has_bit32(now.word, level)
 }
 
-internal fn Allocator.any_call(self, edit memory: Unruly, level: Level, take request: Request) {
-  // A call shows itself before it looks for a block. `any_search` goes on from there.
+internal fn Allocator.call_shows_itself_and_leaves(
+  self,
+  edit memory: Unruly,
+  level: Level,
+  take request: Request,
+) {
+  // A call shows itself before it looks for a block. `search_stays_shown` goes on from there.
   claim before Allocator.find_block<Unruly>(_, _, call) { is_shown(level) and call.level == level }
 
   // The owner reserves a stock while it adds to it, so that nobody borrows from it meanwhile.
@@ -19,12 +24,12 @@ internal fn Allocator.any_call(self, edit memory: Unruly, level: Level, take req
       and now == quiet.entered_by(level).reserving(stock.plan.level)
   }
 
-  // It's still shown when it begins to leave. After a search, `any_search` says so.
+  // It's still shown when it begins to leave. After a search, `search_stays_shown` says so.
   claim before Allocator.leave<Unruly>(_, _, _) {
     Allocator.find_block<Unruly> called or is_shown(level)
   }
 
-  // The call ends by leaving, which `any_exit` shows to put back the activity word that it found.
+  // The call ends by leaving. `leaving_restores_the_activity_word` goes on from there.
   claim after Allocator.enter<Unruly> returned call {
     last Allocator.leave<Unruly>(_, _, leaving) returned _ and leaving == call
   }
@@ -36,7 +41,12 @@ internal fn Allocator.any_call(self, edit memory: Unruly, level: Level, take req
 
 // The other claims are each about one way into the heap, a stock, the journals or the backlog. So
 // there mustn't be a way around them.
-internal fn Allocator.any_route(self, edit memory: Unruly, level: Level, take request: Request) {
+internal fn Allocator.calls_have_no_other_routes(
+  self,
+  edit memory: Unruly,
+  level: Level,
+  take request: Request,
+) {
   claim never uses Allocator.allocate_from_heap except [Allocator.find_block]
   claim never uses Stock.withdraw except [Allocator.find_block]
   claim never uses Heap.allocate except [Allocator.allocate_from_heap, Allocator.settle_batch]
@@ -76,11 +86,16 @@ internal fn Allocator.any_route(self, edit memory: Unruly, level: Level, take re
   claim never uses Backlog.clear
   claim never uses Stock.clear
 
-  @any_call(edit memory, level, request)
+  @call_shows_itself_and_leaves(edit memory, level, request)
 }
 
 // A call uses a stock only as the proofs about stocks assume, and only if its plan is large enough.
-internal fn Allocator.any_draw(self, edit memory: Unruly, level: Level, size: Size) {
+internal fn Allocator.allocating_draws_on_a_fitting_stock(
+  self,
+  edit memory: Unruly,
+  level: Level,
+  size: Size,
+) {
   claim before Stock.withdraw<Unruly>(stock) {
     stock.plan.level == level and stock.plan.block_size >= size
   }
@@ -92,13 +107,13 @@ internal fn Allocator.any_draw(self, edit memory: Unruly, level: Level, size: Si
   _ = @allocate(edit memory, level, size)
 }
 
-// Sharing asks for its bookkeeping in the same way, once.
-internal fn Allocator.any_share(
+// Sharing asks for its bookkeeping in the same way.
+internal fn Allocator.sharing_draws_on_a_fitting_stock(
   self,
   edit memory: Unruly,
   level: Level,
   take block: Block,
-) -> ShareResult {
+) {
   claim before Stock.withdraw<Unruly>(stock) {
     stock.plan.level == level and stock.plan.block_size >= bookkeeping_size(@top_level)
   }
@@ -107,6 +122,17 @@ internal fn Allocator.any_share(
     stock.plan.level != level and stock.plan.block_size >= bookkeeping_size(@top_level)
   }
 
+  _ = @share(edit memory, level, block)
+}
+
+// Sharing asks for bookkeeping once, and is refused exactly when that is. Either way, what it
+// returns has the block's address and size.
+internal fn Allocator.sharing_is_refused_only_without_bookkeeping(
+  self,
+  edit memory: Unruly,
+  level: Level,
+  take block: Block,
+) -> ShareResult {
   claim Allocator.find_block<Unruly>.calls.size == 1
   claim after Allocator.find_block<Unruly>(_, _, _, size) returned found {
     size == bookkeeping_size(@top_level) and match result {
@@ -124,7 +150,7 @@ internal fn Allocator.any_share(
 }
 
 // The activity word goes on showing the call while it uses the heap and the stocks.
-internal fn Allocator.any_search(self, edit memory: Unruly, call: Call, size: Size) {
+internal fn Allocator.search_stays_shown(self, edit memory: Unruly, call: Call, size: Size) {
   claim before announce<Unruly>(_, now) { has_bit32(now.word, call.level) }
 
   _ = @find_block(edit memory, call, size)
@@ -132,12 +158,13 @@ internal fn Allocator.any_search(self, edit memory: Unruly, call: Call, size: Si
 
 // A call that's leaving uses the heap only in a batch, and has shown itself again before each one,
 // unless it's ordinary code that keeps the heap. It puts back the activity word that it found.
-internal fn Allocator.any_exit(self, edit memory: Unruly, call: Call) {
+internal fn Allocator.leaving_restores_the_activity_word(self, edit memory: Unruly, call: Call) {
   claim before Allocator.settle_batch<Unruly>(_, _, owner) {
     ((call.level == 0 and @stocks.size > 1) or is_shown(call.level)) and owner == call
   }
 
-  // In that case it has yet to give the heap up, and `any_kept_heap` goes on from there.
+  // In that case it has yet to give the heap up, and `keeping_the_heap_stays_shown` goes on from
+  // there.
   claim before Allocator.leave_keeping_heap<Unruly>(_, _, owner) {
     announce<Unruly> never called and owner == call
   }
@@ -154,7 +181,7 @@ internal fn Allocator.any_exit(self, edit memory: Unruly, call: Call) {
 
 // Between its batches, ordinary code that keeps the heap changes the activity word only when it
 // tries to leave. If it has another batch after that, the try has left it shown again.
-internal fn Allocator.any_kept_heap(self, edit memory: Unruly, call: Call) {
+internal fn Allocator.keeping_the_heap_stays_shown(self, edit memory: Unruly, call: Call) {
   claim never uses announce except [try_to_leave, Allocator.settle_batch]
   claim before Allocator.settle_batch<Unruly>(_, _, _) { try_to_leave<Unruly> never returned true }
   claim before try_to_leave<Unruly>(_, leaving) { leaving == call }
@@ -162,7 +189,7 @@ internal fn Allocator.any_kept_heap(self, edit memory: Unruly, call: Call) {
   @leave_keeping_heap(edit memory, call)
 }
 
-internal fn any_try_to_leave(edit memory: Unruly, call: Call) -> Bool {
+internal fn failing_to_leave_shows_the_call(edit memory: Unruly, call: Call) -> Bool {
   claim result == (is_unsettled<Unruly> returned false)
   claim result or is_shown(call.level)
 
@@ -170,7 +197,7 @@ internal fn any_try_to_leave(edit memory: Unruly, call: Call) -> Bool {
 }
 
 // The activity word goes on showing the call from one batch of a run to the next.
-internal fn Allocator.any_run(self, edit memory: Unruly, call: Call) {
+internal fn Allocator.settling_all_stays_shown(self, edit memory: Unruly, call: Call) {
   claim before announce<Unruly>(_, now) { has_bit32(now.word, call.level) }
 
   @settle_all(edit memory, call)
@@ -181,7 +208,7 @@ spec fn block_of(entry: Address) -> Address {
   if entry % 8 == 4 { entry - 4 } else { entry }
 }
 
-internal fn Allocator.any_collection(self, edit memory: Unruly) {
+internal fn Allocator.collected_frees_reach_the_backlog_once(self, edit memory: Unruly) {
   // What's collected from a journal goes into the backlog, once.
   claim after Journal.collect<Unruly> returned some(entries) {
     Backlog.add_frees<Unruly>(frees: entries.frees) called
@@ -197,10 +224,14 @@ internal fn Allocator.any_collection(self, edit memory: Unruly) {
   _ = @collect_journals(edit memory)
 }
 
-internal fn Allocator.any_batch(self, edit memory: Unruly, call: Call) {
-  // The activity word shows the call all through a batch.
+// The activity word shows the call all through a batch.
+internal fn Allocator.batch_stays_shown(self, edit memory: Unruly, call: Call) {
   claim before announce<Unruly>(_, now) { has_bit32(now.word, call.level) }
 
+  @settle_batch(edit memory, call)
+}
+
+internal fn Allocator.batch_frees_each_entry_once(self, edit memory: Unruly, call: Call) {
   // Only the entry at the front of the backlog is removed from it.
   claim before Backlog.remove<Unruly>(_, _, entry) {
     last Backlog.next_free<Unruly> returned some(next) and next == entry
@@ -238,7 +269,7 @@ internal fn Allocator.any_batch(self, edit memory: Unruly, call: Call) {
 
 // With wiping on, a batch frees only bookkeeping and blocks that are all wiped. It wipes nothing
 // but the block at the front of the backlog, and nothing at all with wiping off.
-internal fn Allocator.any_wipe(self, edit memory: Unruly, call: Call) {
+internal fn Allocator.batch_frees_only_wiped_blocks(self, edit memory: Unruly, call: Call) {
   claim before Heap.free<Unruly>(_, _, block) {
     not @wipe
       or (last Backlog.next_free<Unruly> returned some(next) and next % 8 == 4)
@@ -252,7 +283,12 @@ internal fn Allocator.any_wipe(self, edit memory: Unruly, call: Call) {
   @settle_batch(edit memory, call)
 }
 
-internal fn Allocator.any_free(self, edit memory: Unruly, level: Level, take block: Block) {
+internal fn Allocator.free_disposes_of_its_block_once(
+  self,
+  edit memory: Unruly,
+  level: Level,
+  take block: Block,
+) {
   // A nested call writes its block in its own journal, once, and doesn't free it too. With wiping
   // on, the outermost call does the same, and any free is in a batch.
   claim every Allocator.enter<Unruly> returned call {
@@ -281,7 +317,12 @@ internal fn Allocator.any_free(self, edit memory: Unruly, level: Level, take blo
 }
 
 // A new share is counted once, in the tally of its own block.
-internal fn Allocator.any_addition(self, edit memory: Unruly, level: Level, share: Share) -> Share {
+internal fn Allocator.added_share_is_counted_once(
+  self,
+  edit memory: Unruly,
+  level: Level,
+  share: Share,
+) -> Share {
   claim Tally.add<Unruly>.calls.size == 1
   claim before Tally.add<Unruly>(tally, _, at) {
     is_own_tally(@top_level, share, tally) and at == level and is_shown(level)
@@ -293,7 +334,12 @@ internal fn Allocator.any_addition(self, edit memory: Unruly, level: Level, shar
 }
 
 // A release frees the block and its bookkeeping, once each, if the tally says that it's the last.
-internal fn Allocator.any_release(self, edit memory: Unruly, level: Level, take share: Share) {
+internal fn Allocator.only_the_last_release_frees(
+  self,
+  edit memory: Unruly,
+  level: Level,
+  take share: Share,
+) {
   claim Tally.release<Unruly>.calls.size == 1
   claim before Tally.release<Unruly>(tally, _, at) {
     is_own_tally(@top_level, share, tally) and at == level and is_shown(level)
@@ -322,7 +368,7 @@ internal fn Allocator.any_release(self, edit memory: Unruly, level: Level, take 
 }
 
 // Taking back frees just the bookkeeping, and gives the block, if the tally says that it may.
-internal fn Allocator.any_take_back(
+internal fn Allocator.taking_back_frees_only_bookkeeping(
   self,
   edit memory: Unruly,
   level: Level,
@@ -356,7 +402,13 @@ spec fn is_own_tally(top_level: Level, share: Share, tally: Tally) -> Bool {
 
 // With wiping on, a block's wipe is begun for its whole size, and it then goes to the call's own
 // journal, once. So it can reach the heap only through a batch.
-internal fn Allocator.any_block(self, edit memory: Unruly, call: Call, block: Address, size: u32) {
+internal fn Allocator.block_goes_to_heap_or_journal_once(
+  self,
+  edit memory: Unruly,
+  call: Call,
+  block: Address,
+  size: u32,
+) {
   claim wiping.begin<Unruly>.calls.size == Int(@wipe)
   claim before wiping.begin<Unruly>(_, address, bytes) { address == block and bytes == size }
   claim Heap.free<Unruly>.calls.size == Int(call.is_outermost() and not @wipe)
@@ -377,7 +429,12 @@ internal fn Allocator.any_block(self, edit memory: Unruly, call: Call, block: Ad
 }
 
 // Bookkeeping goes to the heap or to the call's own journal, once, and never to both.
-internal fn Allocator.any_discard(self, edit memory: Unruly, call: Call, books: Bookkeeping) {
+internal fn Allocator.bookkeeping_goes_to_heap_or_journal_once(
+  self,
+  edit memory: Unruly,
+  call: Call,
+  books: Bookkeeping,
+) {
   claim Heap.free<Unruly>.calls.size == Int(call.is_outermost())
   claim Journal.add_free<Unruly>.calls.size == Int(not call.is_outermost())
   claim before Heap.free<Unruly>(_, _, block) { block == books.address }
