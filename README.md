@@ -178,14 +178,14 @@ The *activity word* says which levels are in a call, and whose stocks are reserv
 | Steps (step_proof.stet) | A handler's call that returns has kept within `step_bounds` or `sharing_bounds`, whatever interrupted it. | Nothing. |
 | The heap (core/heap_proof.stet) | No byte is in two of its blocks. Each is aligned, is as large as the heap was asked for, and stays held until it's freed. Allocating and freeing never touch another block that's held, or panic. A request is refused only if no free block is a sixteenth plus 16 bytes larger, and one of a rounded size only if no free block could hold it. Rounding never makes a size smaller, and adds at most a sixteenth to its room. | One call is in the heap at a time, and frees only a block that's held. Others write only below the heap or in held blocks. |
 | A nested call (nesting_proof.stet) | It keeps out of the backlog and other levels' journals. It uses another level's stock only if it found that level idle and has reserved it. In the heap it touches only the first two words of a block that it frees, the link of the newest free in its own journal, and bookkeeping: its own block's, and for `share` the newest on its level's list in the roster. It shows in the activity word while it uses a stock, its journal or an existing count of shares, and puts that word back. | The handlers that cut in put the activity word back too, and don't damage the words that say where its journal and the roster are open, or which free is the newest in its journal. |
-| The outermost call (owner_proof.stet) | It shows in the activity word while it allocates, frees or settles, so a handler that cuts in is nested. It reserves a stock while it adds a block, and puts the word back when it leaves. | Its work on the heap and the journals doesn't stray into the activity word. |
-| A deferred free (owner_proof.stet, core/journal_proof.stet, core/backlog_proof.stet) | It's passed on exactly once at each stage: into its level's journal, from there to the backlog, and from there to the heap. Collecting a journal takes every entry that was there, with the oldest free first, and loses or repeats none, however many its level adds meanwhile. | A block isn't freed again while it waits, and nothing else writes its link. Nothing else touches a journal in the middle of an entry, and only the outermost call touches the backlog. |
+| The outermost call (activity_proof.stet) | It shows in the activity word while it allocates, frees or settles, so a handler that cuts in is nested. It reserves a stock while it adds a block, and puts the word back when it leaves. | Its work on the heap and the journals doesn't stray into the activity word. |
+| A deferred free (freeing_proof.stet, settling_proof.stet, core/journal_proof.stet, core/backlog_proof.stet) | It's passed on exactly once at each stage: into its level's journal, from there to the backlog, and from there to the heap. Collecting a journal takes every entry that was there, with the oldest free first, and loses or repeats none, however many its level adds meanwhile. | A block isn't freed again while it waits, and nothing else writes its link. Nothing else touches a journal in the middle of an entry, and only the outermost call touches the backlog. |
 | A stock (core/stock_proof.stet) | A loan or a refill gives no block twice and loses none, however many the stock's level takes meanwhile. A block is lent exactly when the lender stays above its minimum, and the lender can take all the others. | There's one borrower or refill at a time, a refill is only of a stock that's short, and neither cuts into a withdrawal. |
-| Choosing a stock (owner_proof.stet) | A call takes directly only from its own level's stocks, and from another's only by a loan. Either way, the stock's `block_size` is enough for the request. | Nothing. |
+| Choosing a stock (drawing_proof.stet) | A call takes directly only from its own level's stocks, and from another's only by a loan. Either way, the stock's `block_size` is enough for the request. | Nothing. |
 | The count of shares (core/tally_proof.stet) | It stays right, whatever handlers add, release or take back meanwhile. A release is found to be the last exactly when it gave up the last share. A share is never found to be the only one while another is held, and always is if there was no other when the call began. An addition is accepted only if the block then has at most 2³⁰ shares, so the count never goes round, and is refused only if its own share was past that. | The count was right when the call began, and within the limit, but for one addition that each lower level has yet to check. The handlers that cut in each hold a share, and leave the count as these calls are proved to. |
-| Sharing (owner_proof.stet) | The last release frees the block and its bookkeeping, once each, and any other frees neither. Taking back the only share frees just the bookkeeping, and a refusal frees neither. `share` is refused exactly when its request for bookkeeping is. A share, or a block that's handed back, has the original's address and size. Only the outermost call takes bookkeeping off the roster, which it does before it frees it. | The count says rightly which share is the last or the only one. |
+| Sharing (sharing_proof.stet, freeing_proof.stet) | The last release frees the block and its bookkeeping, once each, and any other frees neither. Taking back the only share frees just the bookkeeping, and a refusal frees neither. `share` is refused exactly when its request for bookkeeping is. A share, or a block that's handed back, has the original's address and size. Only the outermost call takes bookkeeping off the roster, which it does before it frees it. | The count says rightly which share is the last or the only one. |
 | One block's wipe (core/wiping_proof.stet) | It goes 256 bytes at a time. When it's done, all that the holder could write is zero, but for the first word, which has the journal's link. It keeps to its block, and never panics. | Nothing else writes in those words meanwhile. |
-| Which blocks are wiped (owner_proof.stet) | With wiping on, a free or a last release begins a wipe of the whole block, and nothing else begins one. The block goes back to the heap only when its wipe is done. Bookkeeping isn't wiped. With wiping off, there's no wipe. | A block's address is a multiple of 8, which is how it's told from bookkeeping. |
+| Which blocks are wiped (freeing_proof.stet, settling_proof.stet) | With wiping on, a free or a last release begins a wipe of the whole block, and nothing else begins one. The block goes back to the heap only when its wipe is done. Bookkeeping isn't wiped. With wiping off, there's no wipe. | A block's address is a multiple of 8, which is how it's told from bookkeeping. |
 
 The heap's proof is written in copies of five of its functions, which are proved to do just what the originals do. So an edit to `new`, `allocate`, `free`, `find` or `resize` in core/heap.stet has to be made in core/heap_proof.stet too. The same goes for `add`, `release`, `is_only_share`, `undisturbed_sum` and `sum` in core/tally.stet, and for `collect` in core/journal.stet, each with its own proof file. Use `stet prove --thorough`, and commit proofs/found/.
 

@@ -7,7 +7,9 @@
 
 pub module
 
-part bounds, census, competing, freeing, settling, sharing, nesting_proof, owner_proof
+part bounds, census, competing, freeing, settling, sharing
+part activity_proof, drawing_proof, freeing_proof, nesting_proof, route_proof, settling_proof
+part sharing_proof
 
 import ./core/activity { Activity, quiet }
 import ./core/backlog { Backlog, backlog_size }
