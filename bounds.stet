@@ -100,18 +100,21 @@ const steps_to_leave_roster = 6
 // A batch clears the unsettled word, loads and stores the backlog's refills, looks for frees that
 // are left, and may set the unsettled word again. The rest is its three stages.
 fn Allocator.steps_for_batch(self) -> Int {
-  5 + @steps_to_collect() + @steps_to_apply_frees() + @steps_to_refill()
+  5 + @steps_to_collect() + @steps_to_apply_frees(@batch) + @steps_to_refill()
 }
 
 // It takes 9 to collect a journal, and 4 to add its frees to the backlog.
 fn Allocator.steps_to_collect(self) -> Int { (9 + 4) * (@top_level + 1) }
 
-// It takes 3 to get an entry out of the backlog. A slice of a wipe is 64 words, and a load and a
-// store of its count.
-fn Allocator.steps_to_apply_frees(self) -> Int {
-  each_free = 3 + steps_to_leave_roster + steps_to_free_in_heap
-  if @wipe { (each_free + 64 + 2) * Int(@batch) } else { each_free * Int(@batch) }
+fn Allocator.steps_to_apply_frees(self, count: Int) -> Int {
+  steps_to_apply_free * count + if @wipe { steps_to_wipe_slice * count } else { 0 }
 }
+
+// It takes 3 to get an entry out of the backlog.
+const steps_to_apply_free = 3 + steps_to_leave_roster + steps_to_free_in_heap
+
+// A slice is 64 words, and a load and a store of its block's count.
+const steps_to_wipe_slice = 64 + 2
 
 fn Allocator.steps_to_refill(self) -> Int {
   steps_to_try_refill * @stocks.size + steps_to_add_block * Int(@batch)

@@ -95,9 +95,12 @@ fn Allocator.collect_journals(self, edit memory: any Memory) -> StockSet {
 }
 
 fn Allocator.apply_frees(self, edit memory: any Memory) {
-  claim memory.steps() - old memory.steps() <= @steps_to_apply_frees()
+  claim memory.steps() - old memory.steps() <= @steps_to_apply_frees(@batch)
 
-  for _ in 0..@batch {
+  for done in 0..@batch {
+    // Without this, the prover finds the bound only in some of the programs that use the package.
+    invariant memory.steps() - old memory.steps() <= @steps_to_apply_frees(done)
+
     entry = pending.next_free(edit memory) else return
 
     // A block stays at the front until it's all wiped. No holder has written in bookkeeping.
