@@ -100,15 +100,28 @@ fn free_sent(edit cpu: Processor<Router>) {
   while cpu.firmware.sending.pop_front() is some(packet) { cpu.free(take packet) }
 }
 
-// Ordinary code needs some scratch space for each turn of its loop.
-fn forward(edit cpu: Processor<Router>) {
-  scratch = cpu.allocate(200) else return
+// Ordinary code needs some scratch space for each turn of its loop. Returns false if it got none,
+// and so did nothing.
+fn try_to_forward(edit cpu: Processor<Router>) -> Bool {
+  scratch = cpu.allocate(200) else return false
   if cpu.firmware.received.pop_front() is some(packet) {
     cpu.firmware.sending.push_back(take packet)
     cpu.firmware.forwarded += 1
   }
 
   cpu.free(take scratch)
+  true
+}
+
+// The queued packets may have filled the heap, and with no more interrupts nothing else would free
+// any. So a packet that can't be forwarded is dropped, and each turn takes one off the queue.
+fn empty_queue(edit cpu: Processor<Router>) {
+  while cpu.firmware.received.size > 0 {
+    if not try_to_forward(edit cpu) and cpu.firmware.received.pop_front() is some(packet) {
+      cpu.free(take packet)
+      cpu.firmware.dropped += 1
+    }
+  }
 }
 
 fn area_name(area: Area) -> Text {
@@ -169,12 +182,13 @@ fn show_storm(interrupts: Size) {
     cpu.schedule(Interrupt { step, level: rng.between(sent_level, ethernet_level) })
   }
 
-  while cpu.steps <= step { forward(edit cpu) }
+  // Even a turn that's refused takes steps, so this ends.
+  while cpu.steps <= step { _ = try_to_forward(edit cpu) }
 
   // Each port finishes its broadcasts, and whatever else comes in meanwhile is forwarded.
   cpu.firmware.broadcast_chance = 0.0
   for level in wifi_level..=ethernet_level { cpu.interrupt(level) }
-  while cpu.firmware.received.size > 0 { forward(edit cpu) }
+  empty_queue(edit cpu)
   cpu.interrupt(sent_level)
 
   Console.print(
