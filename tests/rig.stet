@@ -103,7 +103,7 @@ Rig is Firmware {
     cpu.firmware.running().steps += 1
     cpu.firmware.check_not_held(step, area)
     cpu.firmware.check_nesting(step, area)
-    cpu.firmware.watch_wipes(step)
+    if cpu.firmware.wipe { cpu.firmware.watch_wipes(step) }
     watch_own_words(edit cpu, step, area)
   }
 }
