@@ -178,6 +178,24 @@ test "a refill can leave the heap in pieces, with nothing held" {
   expect cpu.allocate(32_768) is none
 }
 
+fn try_to_receive(edit cpu: Cpu) {
+  if cpu.allocate(1500) is none { cpu.firmware.dropped += 1 }
+}
+
+// Level 1 takes one block, and returns at step 13. It's idle from then on, with nine to spare.
+test "a level that only borrows is refused while a block is being put in its lender's stock" {
+  plan = StockPlan { level: 1, block_size: 1536, capacity: 10 }
+  var refusals = 0
+  for step in 13..150 {
+    var cpu = start(Config { top_level: 2, stocks: [plan] })
+    land(edit cpu, 2, step, try_to_receive)
+    cut_into(edit cpu, receive(_, 1, 1500))
+    refusals += cpu.firmware.dropped
+  }
+
+  expect refusals == 4
+}
+
 const four_small = StockPlan { level: 1, block_size: 128, capacity: 4, minimum: 4 }
 const one_large = StockPlan { level: 2, block_size: 1536, capacity: 1, minimum: 1 }
 

@@ -8,8 +8,8 @@ import nestalloc/driver { Firmware, Interrupt, Processor }
 pub type Cpu = Processor<Router>
 pub type Job = fn(edit Cpu)
 
-// A handler began at this step.
-pub data Arrival { level: Level, step: Size, is_nested: Bool }
+// A handler has begun.
+pub data Arrival { level: Level, is_nested: Bool }
 
 pub data Router {
   // Each level's handler does the next of its jobs. With none left, it settles.
@@ -18,11 +18,12 @@ pub data Router {
   blocks: List<Block?> = [],
   shares: List<Share> = [],
   arrivals: List<Arrival> = [],
+  dropped: Size = 0,
 }
 
 pub Router is Firmware {
   fn handle_interrupt(edit cpu: Cpu) {
-    arrival = Arrival { level: cpu.level, step: cpu.steps, is_nested: is_in_use(cpu.ram) }
+    arrival = Arrival { level: cpu.level, is_nested: is_in_use(cpu.ram) }
     cpu.firmware.arrivals.push(arrival)
     if cpu.firmware.jobs[cpu.level].pop_front() is some(job) { job(edit cpu) } else { cpu.settle() }
   }

@@ -188,6 +188,22 @@ test "handlers alone finish a wipe, at 256 bytes for each free of a batch" {
   expect traces(cpu) == 0 and cpu.census() == before
 }
 
+fn pass_on_jumbo_frame(edit cpu: Cpu) {
+  frame = cpu.allocate(9000) else {
+    cpu.firmware.dropped += 1
+    return
+  }
+
+  cpu.free(take frame)
+}
+
+test "handlers alone keep up with 9,000-byte frames only with a larger batch" {
+  (batch, dropped) = each((8, 707), (18, 0))
+  var cpu = start(Config { ..wiping, batch: u16(batch) }, 64 * 1024)
+  for _ in 0..1000 { run_handler(edit cpu, 1, pass_on_jumbo_frame) }
+  expect cpu.firmware.dropped == dropped
+}
+
 test "a stock is refilled all through a long wipe" {
   var cpu = start(stocked)
   block = marked(edit cpu, 20_000)
